@@ -1,0 +1,88 @@
+// What an instructor supplies, and the checks that it has to pass.
+import error
+import json { Json }
+import unicode
+import ./morse { Code, Pace, Wpm }
+
+// A learner types this for a character that they heard go by and didn't catch. It has no Morse
+// code.
+pub const placeholder: Char = '*'
+
+// With only one character, there would be nothing to tell apart.
+pub const first_lesson_size = 2
+
+const max_alphabet_size = 200
+
+pub type Title = Text where 1 <= it.char_count() <= 100
+pub type Alphabet = Map<Char, Code>
+
+pub data Course { title: Title, alphabet: Alphabet, teaching_order: List<Char>, first_pace: Pace }
+  where teaching_order.size >= first_lesson_size
+    and teaching_order.all(character => alphabet.has(character))
+
+// A course as it's written in JSON.
+pub data Draft is Json {
+  title: Title,
+  alphabet: Map<Text, Code>,
+  teaching_order: Text,
+  character_wpm: Wpm = 20,
+  effective_wpm: Wpm = 8,
+}
+
+// Returns the characters that a text stands for. Morse has no case, and spaces aren't characters.
+pub fn characters_in(text: Str) -> List<Char> {
+  unicode.nfc(text).char_list().filter(c => not c.is_space()).map(c => unicode.upper_char(c))
+}
+
+pub fn text_of(characters: [Char]) -> Text {
+  var text = ""
+  for character in characters { text.push_char(character) }
+  text
+}
+
+// Fails with 400, naming the field, unless the draft is a course that can be taught.
+pub fn Draft.to_course(self) -> Course {
+  alphabet = read_alphabet(@alphabet)
+  teaching_order = characters_in(@teaching_order)
+  if teaching_order.size < first_lesson_size {
+    fail invalid("teaching_order", "needs at least two characters")
+  }
+
+  if not teaching_order.all(character => alphabet.has(character)) {
+    fail invalid("teaching_order", "has a character that isn't in the alphabet")
+  }
+
+  if Set.of(teaching_order).size < teaching_order.size {
+    fail invalid("teaching_order", "has a character twice")
+  }
+
+  if @effective_wpm > @character_wpm { fail invalid("effective_wpm", "is above character_wpm") }
+  first_pace = Pace { character_wpm: @character_wpm, effective_wpm: @effective_wpm }
+  Course { title: @title, alphabet, teaching_order, first_pace }
+}
+
+fn read_alphabet(written: Map<Text, Code>) -> Alphabet {
+  if written.size > max_alphabet_size { fail invalid("alphabet", "has over 200 characters") }
+  var alphabet = Map<Char, Code>()
+  for key, code in written {
+    field = "alphabet.{key}"
+    [character] = characters_in(key) else fail invalid(field, "must be one character")
+    if character == placeholder {
+      fail invalid(field, "is kept for marking a missed character")
+    }
+
+    if not unicode.is_printable(character) { fail invalid(field, "can't be typed") }
+    if alphabet.has(character) { fail invalid(field, "is in the alphabet twice") }
+    if alphabet.any((_, other) => other == code) {
+      fail invalid(field, "sounds the same as another character")
+    }
+
+    alphabet[character] = code
+  }
+
+  alphabet
+}
+
+fn invalid(field: Str, take reason: error.Sentence) -> error.Error {
+  error.with_field(error.bad_request(reason), field)
+}

@@ -1,0 +1,42 @@
+fn draft(alphabet: [(Text, Code)], teaching_order: Str) -> Draft {
+  Draft { title: "Koch", alphabet: Map.of_pairs(alphabet), teaching_order }
+}
+
+// Returns the field that the draft is refused for, or none if it's accepted.
+fn bad_field(written: Draft) -> Text? {
+  _ = written.to_course() catch e { return error.field_of(e) }
+  none
+}
+
+test "case, spaces and the way that an accent is encoded make no difference" {
+  expect characters_in(" k\tм\n e\u{301}\u{a0}5\u{3000}") == ['K', 'М', 'É', '5']
+}
+
+test "a course is taught in the order given, which may leave characters out" {
+  course = draft([("k", "-.-"), ("M", "--"), ("R", ".-.")], "m K").to_course()
+  expect course.teaching_order == ['M', 'K'] and course.alphabet.get('K') == "-.-"
+}
+
+test "an alphabet's characters can be typed, and told apart" {
+  (key, code) = each(
+    ("AR", ".-.-."),
+    ("", "."),
+    (" ", "."),
+    ("*", "."),
+    ("\u{7}", "."),
+    ("k", "."),
+    ("R", "--"),
+  )
+  expect bad_field(draft([("K", "-.-"), ("M", "--"), (key, code)], "KM")) == "alphabet.{key}"
+}
+
+test "a teaching order has two or more of the alphabet's characters, once each" {
+  order = each("", "K", "KR", "KMk")
+  expect bad_field(draft([("K", "-.-"), ("M", "--")], order)) == "teaching_order"
+}
+
+test "spacing can't be tighter than the characters' own speed" {
+  usual = draft([("K", "-.-"), ("M", "--")], "KM")
+  expect bad_field(Draft { ..usual, effective_wpm: 20 }) is none
+  expect bad_field(Draft { ..usual, effective_wpm: 21 }) == "effective_wpm"
+}
