@@ -20,10 +20,32 @@ pub fn Mark.typed(self) -> Char? {
 // the one with the most correct characters, and then the one whose mistakes are in the fewest
 // stretches, so that a lost run isn't scattered over the line by chance matches.
 pub fn align(sent: [Char], typed: [Char]) -> List<Mark> {
+  claim accounts_for(result, sent, typed)
+  claim mistakes_in(result) == distance(sent, typed, 0, 0)
+  claim every mark in result {
+    if mark is :wrong(a, b) { a != b }
+  }
+
+  // However many characters are left out, each is one mistake, and all that was typed is correct.
+  claim if only_omits(sent, typed, 0, 0) {
+    mistakes_in(result) == sent.size - typed.size
+      and result.count(mark => mark is :correct(_)) == typed.size
+      and every mark in result { mark is :correct(_) | :dropped(_) }
+  }
+
+  proof omissions_cost_one_each(sent, typed, 0, 0)
   grid = Grid { sent, typed, fewest: fewest_mistakes_table(sent, typed) }
   ties = grid.tie_table()
   var marks = List<Mark>(), i: Size = 0, j: Size = 0
   while i < sent.size or j < typed.size {
+    invariant i <= sent.size and j <= typed.size and accounts_for(marks, sent[..i], typed[..j])
+    invariant mistakes_in(marks) + distance(sent, typed, i, j) == distance(sent, typed, 0, 0)
+    invariant mistakes_in(marks) >= i - j
+    invariant if mistakes_in(marks) == i - j {
+      marks.count(mark => mark is :correct(_)) == j
+        and every mark in marks { mark is :correct(_) | :dropped(_) }
+    }
+
     is_in_stretch = marks.last() is some(last) and last is not :correct(_)
     (move, _) = grid.best_move(ties, i, j, is_in_stretch)
     marks.push(match move {
@@ -46,18 +68,35 @@ table Move   | sent_used: Size | typed_used: Size {
   typed_only | 0               | 1
 }
 
+spec fn holds_distances(row: [Int], sent: [Char], typed: [Char], i: Int, from: Int) -> Bool {
+  0 <= i <= sent.size
+    and 0 <= from
+    and row.size == typed.size + 1
+    and every j in from..typed.size + 1 { row[j] == distance(sent, typed, i, j) }
+}
+
 // Entry [i][j] is the fewest mistakes that turn sent[i..] into typed[j..].
 fn fewest_mistakes_table(sent: [Char], typed: [Char]) -> List<List<Int>> {
-  var rows = List.filled(sent.size + 1, List.filled(typed.size + 1, 0))
+  claim result.size == sent.size + 1
+  claim every i in 0..sent.size + 1 { holds_distances(result[i], sent, typed, i, 0) }
+
+  var rows = List.filled(sent.size + 1, List<Int>())
   for i in reverse 0..sent.size + 1 {
+    invariant every done in i..sent.size + 1 { holds_distances(rows[done], sent, typed, done, 0) }
+
+    var row = List.filled(typed.size + 1, 0)
     for j in reverse 0..typed.size + 1 {
-      rows[i][j] = if i == sent.size or j == typed.size {
+      invariant holds_distances(row, sent, typed, i, j)
+
+      row[j] = if i == sent.size or j == typed.size {
         (sent.size - i) + (typed.size - j)
       } else {
         paired = rows[i + 1][j + 1] + if sent[i] == typed[j] { 0 } else { 1 }
-        min(paired, 1 + min(rows[i + 1][j], rows[i][j + 1]))
+        min(paired, 1 + min(rows[i + 1][j], row[j + 1]))
       }
     }
+
+    rows[i] = row
   }
 
   rows
@@ -95,8 +134,12 @@ fn Grid.best_move(
   j: Size,
   is_in_stretch: Bool,
 ) -> (Move, TieBreak) {
+  claim @keeps_fewest(result.0, i, j)
+
   var best: (Move, TieBreak)? = none
   for move in Move.all {
+    invariant if best is some((chosen, _)) { @keeps_fewest(chosen, i, j) }
+
     if not @keeps_fewest(move, i, j) { continue }
     rest = ties[i + move.sent_used][j + move.typed_used]
     score = if @is_correct(move, i, j) {
@@ -123,4 +166,67 @@ fn Grid.keeps_fewest(self, move: Move, i: Size, j: Size) -> Bool {
 
 fn Grid.is_correct(self, move: Move, i: Size, j: Size) -> Bool {
   move is :both and @sent[i] == @typed[j]
+}
+
+spec fn mistakes_in(marks: [Mark]) -> Int { marks.count(mark => mark is not :correct(_)) }
+
+// The marks read back as both lines: none of either is left out, made up or moved.
+spec fn accounts_for(marks: [Mark], sent: [Char], typed: [Char]) -> Bool {
+  marks.filter_map(mark => mark.sent()) == sent and marks.filter_map(mark => mark.typed()) == typed
+}
+
+// The edit distance between sent[i..] and typed[j..].
+spec fn distance(sent: [Char], typed: [Char], i: Int, j: Int) -> Int {
+  decreases (sent.size - i) + (typed.size - j)
+  require 0 <= i <= sent.size and 0 <= j <= typed.size
+  claim 0 <= result <= (sent.size - i) + (typed.size - j)
+  claim result >= (sent.size - i) - (typed.size - j)
+
+  if i == sent.size or j == typed.size { return (sent.size - i) + (typed.size - j) }
+  paired = distance(sent, typed, i + 1, j + 1) + if sent[i] == typed[j] { 0 } else { 1 }
+  min(paired, 1 + min(distance(sent, typed, i + 1, j), distance(sent, typed, i, j + 1)))
+}
+
+// Whether typed[j..] is sent[i..] with some characters left out, and nothing else wrong.
+pub spec fn only_omits(sent: [Char], typed: [Char], i: Int, j: Int) -> Bool {
+  decreases sent.size - i
+  require 0 <= i <= sent.size and 0 <= j <= typed.size
+
+  if j == typed.size { return true }
+  if i == sent.size { return false }
+  (sent[i] == typed[j] and only_omits(sent, typed, i + 1, j + 1))
+    or only_omits(sent, typed, i + 1, j)
+}
+
+proof fn omissions_cost_one_each(sent: [Char], typed: [Char], i: Int, j: Int) {
+  decreases sent.size - i
+  require 0 <= i <= sent.size and 0 <= j <= typed.size
+  claim if only_omits(sent, typed, i, j) {
+    distance(sent, typed, i, j) == (sent.size - i) - (typed.size - j)
+  }
+
+  if i < sent.size and j < typed.size {
+    omissions_cost_one_each(sent, typed, i + 1, j + 1)
+    omissions_cost_one_each(sent, typed, i + 1, j)
+  }
+}
+
+// Leaving out the one character at `gap` is such an omission.
+proof fn one_drop_only_omits(sent: [Char], typed: [Char], gap: Int, j: Int) {
+  decreases typed.size - j
+  require 0 <= gap < sent.size and typed == sent[..gap] + sent[gap + 1..] and 0 <= j <= typed.size
+  claim if j <= gap { only_omits(sent, typed, j, j) }
+  claim if j >= gap { only_omits(sent, typed, j + 1, j) }
+
+  if j < typed.size { one_drop_only_omits(sent, typed, gap, j + 1) }
+}
+
+// One dropped character is one mistake, and every other character is correct.
+pub proof fn one_drop_is_one_mistake(sent: [Char], typed: [Char], gap: Size) {
+  require gap < sent.size and typed == sent[..gap] + sent[gap + 1..]
+  claim if align(sent, typed) returns marks {
+    mistakes_in(marks) == 1 and marks.count(mark => mark is :correct(_)) == sent.size - 1
+  }
+
+  one_drop_only_omits(sent, typed, gap, 0)
 }
