@@ -168,7 +168,7 @@ fn Grid.is_correct(self, move: Move, i: Size, j: Size) -> Bool {
   move is :both and @sent[i] == @typed[j]
 }
 
-spec fn mistakes_in(marks: [Mark]) -> Int { marks.count(mark => mark is not :correct(_)) }
+pub spec fn mistakes_in(marks: [Mark]) -> Int { marks.count(mark => mark is not :correct(_)) }
 
 // The marks read back as both lines: none of either is left out, made up or moved.
 spec fn accounts_for(marks: [Mark], sent: [Char], typed: [Char]) -> Bool {

@@ -1,0 +1,54 @@
+fn diagnosed(sent: Str, typed: Str) -> Diagnosis {
+  diagnose(alignment.align(sent.char_list(), typed.char_list()))
+}
+
+fn run(at: Size, text: Str) -> LostRun { LostRun { at, characters: text.char_list() } }
+
+const s_as_h = Confusion { sent: 'S', typed: 'H' }
+
+test "a wrong character is a confusion, and a single miss or addition is just that" {
+  expect diagnosed("PARIS", "PARIS") == Diagnosis {}
+  expect diagnosed("PARIS", "PARIH") == Diagnosis { confusions: [s_as_h] }
+  expect diagnosed("ASSSA", "AHHHA") == Diagnosis { confusions: [s_as_h, s_as_h, s_as_h] }
+  expect diagnosed("PARIS", "PRIS") == Diagnosis { dropped: ['A'] }
+  expect diagnosed("PARIS", "P*RIS") == Diagnosis { dropped: ['A'] }
+  expect diagnosed("PARIS", "PAREIS") == Diagnosis { extra: ['E'] }
+}
+
+test "two or more missed characters in a row are a lost run" {
+  expect diagnosed("PARIS", "PIS") == Diagnosis { lost_runs: [run(1, "AR")] }
+  expect diagnosed("PARIS", "P**IS") == Diagnosis { lost_runs: [run(1, "AR")] }
+  expect diagnosed("PARIS", "") == Diagnosis { lost_runs: [run(0, "PARIS")] }
+}
+
+test "a guess in the middle of a lost run isn't a confusion" {
+  expect diagnosed("PARISLONDON", "PAXNDON") == Diagnosis { lost_runs: [run(2, "RISLO")] }
+}
+
+test "confusions and lost runs in one line are told apart" {
+  expect diagnosed("SUNDAYMORNINGS", "HUNMOERNIGH") == Diagnosis {
+    confusions: [s_as_h, s_as_h],
+    lost_runs: [run(3, "DAY")],
+    dropped: ['N'],
+    extra: ['E'],
+  }
+}
+
+test "of two characters typed for one, the first is the confusion" {
+  expect diagnosed("PARIS", "PARIHE") == Diagnosis { confusions: [s_as_h], extra: ['E'] }
+}
+
+test "nothing beside a dropped character is a confusion" (before: List<Mark>, after: List<Mark>) {
+  beside: Mark = :wrong('\u{10fffd}', '\u{10fffc}')
+  middle: List<Mark> = each([beside, :dropped('K')], [:dropped('K'), beside])
+  confusions = diagnose(before + middle + after).confusions
+  expect not confusions.has(Confusion { sent: '\u{10fffd}', typed: '\u{10fffc}' })
+}
+
+test "a lost run says where it was in the line" (marks: List<Mark>) {
+  sent = marks.filter_map(mark => mark.sent())
+  for lost in diagnose(marks).lost_runs {
+    expect lost.characters.size >= 2
+    expect sent[lost.at..lost.at + lost.characters.size] == lost.characters
+  }
+}
