@@ -8,14 +8,21 @@ import server/auth
 import server/config
 import server/http
 import server/members
+import server/private_rows
 import server/saved_state
+import ./access
 import ./accounts
 import ./courses
+import ./practice
 import ./state { admin_role, database, instructor_role }
+
+// An enrolment can only be read for the callers that these functions let in.
+claim never uses private_rows.read_as except [access.reader_for, access.writer_for]
 
 fn add_routes(edit router: http.Router<Text>) {
   accounts.add_routes(edit router)
   courses.add_routes(edit router)
+  practice.add_routes(edit router)
   router.health("/healthz", () => true)
 }
 

@@ -1,5 +1,6 @@
 // These tests run the real server on a simulated network, disk and clock.
-import server/scenarios { TestClient, anonymous, as_user, day, wait }
+import json
+import server/scenarios { Reply, TestClient, anonymous, as_user, day, kill, start, wait }
 
 with scenarios
 
@@ -44,5 +45,64 @@ test "an old session needs the password to delete the account" {
     wait(day)
     expect ann.delete("/me").status() == 403
     expect ann.call("DELETE", "/me", `{"password":"ann password"}`).status() == 204
+  })
+}
+
+// Adds a course, and returns its path.
+fn add_course(written: Str) -> Text {
+  "/courses/{log_in("elmer").post("/courses", written).text_at("id")}"
+}
+
+fn enrolled(name: Str, path: Str) -> TestClient {
+  learner = sign_up(name)
+  expect learner.post("{path}/enrolment", "").status() == 201
+  learner
+}
+
+data Tone is json.Json { tone_ms: Int, silence_ms: Int }
+
+const ear: [(Str, Str)] = [("-.-", "K"), ("--", "M"), ("...", "S"), ("....", "H")]
+
+// Decodes an exercise at 20 words a minute from its durations alone, as a learner has to.
+fn hear(issued: Reply) -> Text {
+  var heard = "", code = ""
+  for tone in json.decode<List<Tone>>(issued.json_at("signal")) {
+    expect tone.tone_ms == 60 or tone.tone_ms == 180
+    code.add(if tone.tone_ms == 60 { "." } else { "-" })
+    if tone.silence_ms == 60 { continue }
+    (_, letter) = ear.first_where(((known, _)) => known == code) else panic("unknown code {code}")
+    heard.add(letter)
+    code.clear()
+    if tone.silence_ms > issued.int_at("timing.character_gap_ms") { heard.add(" ") }
+  }
+
+  heard.trim()
+}
+
+test "a new learner gets the first two characters, and the same exercise until they copy it" {
+  with_server(() => {
+    path = add_course(small_course)
+    ann = enrolled("ann", path)
+    first = ann.get("{path}/exercise")
+    expect first.text_at("characters") == "KM" and first.text_at("focus.1.code") == "--"
+    expect Set.of(hear(first).char_list()) == Set.of(['K', 'M', ' '])
+    expect hear(first).words().count() == 10
+    expect ann.post("{path}/enrolment", "").status() == 409
+
+    kill()
+    start([])
+    expect ann.get("{path}/exercise").body == first.body
+  })
+}
+
+test "there's no exercise for someone who isn't in the course" {
+  with_server(() => {
+    path = add_course(small_course)
+    (ann, bo) = (enrolled("ann", path), sign_up("bo"))
+    expect bo.get("{path}/exercise").status() == 404
+    expect bo.post("/courses/unknown/enrolment", "").status() == 404
+    expect bo.delete("{path}/enrolment").status() == 404
+    expect ann.delete("{path}/enrolment").status() == 204
+    expect ann.get("{path}/exercise").status() == 404
   })
 }

@@ -1,7 +1,9 @@
 // The stored data, and the rules that every change to it has to pass.
+import server/private_rows { Private }
 import server/saved_state { Tx }
 import server/store
 import ./course { Course }
+import ./enrolment { Enrolment }
 
 // A higher role includes the lower ones.
 pub const instructor_role = 1
@@ -9,20 +11,38 @@ pub const admin_role = 2
 
 const max_courses = 200
 
-pub type State { pub courses: store.Table<Text, Course> = store.Table() }
+pub type State {
+  pub courses: store.Table<Text, Course> = store.Table(),
+
+  // By learner and course.
+  pub enrolments: store.Table<(Text, Text), Private<Enrolment>> = store.Table(),
+}
+
 pub State is store.Tables
 
 pub const database = saved_state.Database<State>.new()
+
+// Deletes a removed member's results. The library calls it as that member.
+pub fn State.remove_member(edit self, edit tx: Tx, _member_id: Str) {
+  State { courses: _, enrolments: _ } = self  // A new table won't compile until it's listed here.
+  _ = @enrolments.remove_range(:under(tx.user_id))
+}
 
 pub State is saved_state.Stored {
   keeps_members = true
 
   fn rules(before: State, after: State, edit tx: Tx) {
     // A new table won't compile until it's listed here.
-    State { courses } = after
+    State { courses, enrolments } = after
 
     by_instructor = courses.all_changes(before.courses, (_, _, _) => tx.role >= instructor_role)
     tx.guard_rule("only an instructor changes a course", by_instructor)
+
+    only_own = enrolments.all_changes(before.enrolments, ((learner_id, _), _, stored) => {
+      learner_id == tx.user_id and (stored is none or stored?.owner == learner_id)
+    })
+
+    tx.guard_rule("only its learner changes an enrolment", only_own)
 
     tx.guard_rule(
       "the club has at most 200 courses",

@@ -1,12 +1,14 @@
 // These tests break each rule in `State.rules` on purpose. The routes never do, so nothing else
 // would notice if a rule were weakened or removed.
 
+import random
 import ./morse
 
-// Returns whether the rules let a member with this role make the edit.
+// Returns whether the rules let Ann make the edit, when she has this role. She and Bo are enrolled.
 fn is_allowed(role: Int, make_edit: fn(edit State)) -> Bool {
   var before = State {}
   before.courses.put("koch", sample_course())
+  for name in ["ann", "bo"] { enrol(edit before, name) }
   var after = copy before, tx = saved_state.fake_tx("ann", Moment.epoch(), role: role)
   make_edit(edit after)
   saved_state.run_rules(before, after, edit tx)
@@ -16,6 +18,11 @@ fn is_allowed(role: Int, make_edit: fn(edit State)) -> Bool {
 fn sample_course() -> Course {
   alphabet: Map<Text, morse.Code> = Map.of_pairs([("K", "-.-"), ("M", "--"), ("S", "...")])
   course.Draft { title: "Koch", alphabet, teaching_order: "KMS" }.to_course()
+}
+
+fn enrol(edit state: State, name: Str) {
+  var rng = random.new(1)
+  state.enrolments.put((name, "koch"), Private(name, Enrolment(sample_course(), "first", edit rng)))
 }
 
 fn add_courses(edit state: State, count: Int) {
@@ -31,4 +38,20 @@ test "only an instructor changes a course" {
 test "the club has at most 200 courses" {
   expect is_allowed(instructor_role, state => add_courses(edit state, 199))
   expect not is_allowed(instructor_role, state => add_courses(edit state, 200))
+}
+
+test "only its learner changes an enrolment" {
+  expect is_allowed(0, state => state.enrolments.remove(("ann", "koch")))
+  expect not is_allowed(admin_role, state => state.enrolments.remove(("bo", "koch")))
+  expect not is_allowed(0, state => enrol(edit state, "cy"))
+  expect not is_allowed(0, state => {
+    state.enrolments.put(("ann", "koch"), state.enrolments.get(("bo", "koch")) else panic("no Bo"))
+  })
+}
+
+test "a removed member's results are deleted, and nobody else's are" {
+  var state = State {}, tx = saved_state.fake_tx("ann", Moment.epoch())
+  for name in ["ann", "bo"] { enrol(edit state, name) }
+  state.remove_member(edit tx, "ann")
+  expect state.enrolments.all().keys() == [("bo", "koch")]
 }

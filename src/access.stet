@@ -1,0 +1,35 @@
+// Who may look inside an enrolment. Handlers do that only through these functions.
+import error
+import server/http
+import server/private_rows { Reader }
+import server/saved_state { Tx }
+import ./enrolment { Enrolment }
+import ./state { State }
+
+// A member, who may see their own enrolments.
+pub check Learner { reader: Reader }
+
+pub fn reader_for(caller: http.SignedIn<Text>) -> Learner {
+  claim result.reader.owner == caller.id
+
+  Learner { reader: private_rows.read_as(caller.id) }
+}
+
+// Who a change is for, which a handler can't set.
+pub fn writer_for(tx: Tx) -> Learner {
+  claim result.reader.owner == tx.user_id
+
+  Learner { reader: private_rows.read_as(tx.user_id) }
+}
+
+pub fn Learner.key(self, course_id: Str) -> (Text, Text) { (@reader.owner, course_id) }
+
+// Fails with 404 unless the learner is enrolled in that course.
+pub fn own_enrolment(state: State, learner: Learner, course_id: Str) -> Enrolment {
+  claim if succeeds {
+    state.enrolments.row(learner.key(course_id))?.owner == learner.reader.owner
+  }
+
+  stored = error.found(state.enrolments.get(learner.key(course_id)))
+  error.found(stored.read(learner.reader))
+}

@@ -1,0 +1,90 @@
+// The routes that a learner practices by.
+import error
+import json { Json }
+import random { Rng }
+import server/http { Created, Reply, Request, Response, SignedIn }
+import server/private_rows { Private }
+import server/verbs { Verbs }
+import ./access
+import ./course { Course }
+import ./enrolment { Enrolment }
+import ./morse { Code, Pulse, Timing }
+import ./state { database }
+
+pub fn add_routes(edit router: http.Router<Text>) {
+  router.write("POST /courses/:course_id/enrolment", enrol)
+  router.write("DELETE /courses/:course_id/enrolment", withdraw)
+  router.read("GET /courses/:course_id/exercise", show_exercise)
+}
+
+// A character by itself, for a client to play before the exercise.
+data Sample is Json { character: Text, code: Text, signal: List<Pulse> }
+
+// This leaves out the text, which is shown once the copy has been marked.
+data ExerciseView is Json {
+  id: Text,
+  kind: Text,
+  characters: Text,
+  character_wpm: Int,
+  effective_wpm: Int,
+  timing: Timing,
+  focus: List<Sample>,
+  signal: List<Pulse>,
+}
+
+fn exercise_view(enrolled: Enrolment, taught: Course) -> ExerciseView {
+  pace = enrolled.level.pace
+  focus = enrolled.exercise.focus.map(character => {
+    code = code_of(taught, character)
+    Sample { character: "{character}", code, signal: morse.pulses([[code]], pace) }
+  })
+
+  words = enrolled.exercise.words.map(word => word.map(character => code_of(taught, character)))
+  ExerciseView {
+    id: enrolled.exercise_id,
+    kind: enrolled.exercise.kind.label(),
+    characters: course.text_of(enrolled.level.characters),
+    character_wpm: pace.character_wpm,
+    effective_wpm: pace.effective_wpm,
+    timing: pace.timing(),
+    focus,
+    signal: morse.pulses(words, pace),
+  }
+}
+
+fn code_of(taught: Course, character: Char) -> Code {
+  taught.alphabet.get(character) else panic("a course with learners keeps its characters")
+}
+
+fn fresh_rng() -> Rng { random.new(Random.below(Int.max_value())) }
+
+fn enrol(caller: SignedIn<Text>, request: Request, course_id: Str) -> Response {
+  database.write(request, caller, (state, tx) => {
+    taught = error.found(state.courses.get(course_id))
+    key = access.writer_for(tx).key(course_id)
+    if state.enrolments.has(key) {
+      fail error.conflict("you're already in this course", code: "already_enrolled")
+    }
+
+    var rng = fresh_rng()
+    enrolled = Enrolment(taught, tx.new_id(), edit rng)
+    state.enrolments.insert(key, Private(tx.user_id, enrolled))
+    Created(exercise_view(enrolled, taught)).respond()
+  })
+}
+
+fn withdraw(caller: SignedIn<Text>, request: Request, course_id: Str) -> Response {
+  database.write(request, caller, (state, tx) => {
+    learner = access.writer_for(tx)
+    _ = access.own_enrolment(state, learner, course_id)
+    state.enrolments.remove(learner.key(course_id))
+    http.empty(204)
+  })
+}
+
+fn show_exercise(caller: SignedIn<Text>, request: Request, course_id: Str) -> ExerciseView {
+  database.read(request, state => {
+    enrolled = access.own_enrolment(state, access.reader_for(caller), course_id)
+    exercise_view(enrolled, error.found(state.courses.get(course_id)))
+  })
+}
