@@ -1,0 +1,66 @@
+import ./samples { as_drill, copy_short_by, copy_with, perfect_copy }
+
+const h_and_s = Pair { first: 'H', second: 'S' }
+
+fn level_at(effective_wpm: morse.Wpm) -> Level {
+  Level { characters: "KMRSH".char_list(), pace: Pace { character_wpm: 20, effective_wpm } }
+}
+
+fn step_after(recent: [Attempt]) -> Step { next_step(level_at(8), "KMRSHUA".char_list(), recent) }
+
+test "good copies tighten the spacing and add characters in turn, until neither is left" {
+  var level = level_at(16), steps = List<Step>()
+  for _ in 0..7 {
+    step = next_step(level, "KMRSHUA".char_list(), [perfect_copy()])
+    level = level.after(step)
+    steps.push(step)
+  }
+
+  tighten = Step.tighten_spacing
+  expect steps
+    == [tighten, :add_character('U'), tighten, :add_character('A'), tighten, tighten, :review]
+  expect level.pace == Pace { character_wpm: 20, effective_wpm: 20 }
+}
+
+test "five mistakes in fifty pass, and six don't" {
+  expect step_after([copy_with([("K", "", 5)])]) == :tighten_spacing
+  expect step_after([copy_with([("K", "", 6)])]) == :repeat
+}
+
+test "a pass with a lost run never tightens the spacing" {
+  expect step_after([copy_short_by(2)]) == :add_character('U')
+  expect next_step(level_at(8), "KMRSH".char_list(), [copy_short_by(2)]) == :repeat
+}
+
+test "falling behind widens the spacing, as far as it goes" {
+  expect step_after([copy_short_by(6)]) == :widen_spacing
+  expect step_after([copy_with([("S", "H", 4)]), copy_short_by(50)]) == :widen_spacing
+  expect level_at(4).after(:widen_spacing) == level_at(3)
+  expect next_step(level_at(3), "KMRSH".char_list(), [copy_short_by(6)]) == :repeat
+}
+
+test "three confusions of a pair in five copies are drilled, even if each copy passed" {
+  (one_way, other_way, clean) =
+    (copy_with([("S", "H", 2)]), copy_with([("H", "S", 1)]), perfect_copy())
+  expect step_after([one_way]) == :tighten_spacing
+  expect step_after([one_way, clean, clean, clean, other_way]) == :drill(h_and_s)
+  expect step_after([one_way, clean, clean, clean, clean, other_way]) == :tighten_spacing
+}
+
+test "the commonest confusion is drilled first, and then the next" {
+  confused = copy_with([("K", "R", 3), ("S", "H", 4)])
+  expect step_after([confused]) == :drill(h_and_s)
+  expect step_after([confused, as_drill(perfect_copy(), "HS")])
+    == :drill(Pair { first: 'K', second: 'R' })
+}
+
+test "a drill goes on until it's passed, and passing it earns no promotion" {
+  confused = copy_with([("S", "H", 6)])
+  expect step_after([confused, as_drill(confused, "HS")]) == :drill(h_and_s)
+  expect step_after([confused, as_drill(perfect_copy(), "HS")]) == :resume
+  expect step_after([confused, as_drill(perfect_copy(), "HS"), perfect_copy()]) == :tighten_spacing
+}
+
+test "a character that hasn't been introduced is never drilled" {
+  expect step_after([copy_with([("S", "U", 6)])]) == :repeat
+}

@@ -1,0 +1,39 @@
+// Marked copies for other tests to use.
+import ./attempt { Attempt }
+import ./exercise { Exercise }
+import ./morse { Pace }
+
+// Fifty characters, with ten of each.
+const line: Str = "KMRSH RKHMS MSKHR HRMKS SHKRM KRSMH MHRSK RSMKH HKSRM SMHKR"
+
+// A copy of the line in which the first `count` of each `sent` became its `typed`.
+pub fn copy_with(changes: [(Str, Str, Int)]) -> Attempt {
+  var typed = "", left = changes.map(((_, _, count)) => count)
+  for character in line.chars {
+    changed = changes.find_where(((sent, _, _)) => sent == "{character}")
+    if changed is some(at) and left[at] > 0 {
+      left[at] -= 1
+      typed.add(changes[at].1)
+    } else {
+      typed.push_char(character)
+    }
+  }
+
+  copy_of(typed)
+}
+
+pub fn perfect_copy() -> Attempt { copy_of(line) }
+
+// A copy that stops this many characters before the end.
+pub fn copy_short_by(count: Size) -> Attempt { copy_of(line.replace(" ", "")[..50 - count]) }
+
+pub fn as_drill(copied: Attempt, focus: Str) -> Attempt {
+  drill = Exercise { ..copied.exercise, kind: :random(:drill), focus: focus.char_list() }
+  Attempt { ..copied, exercise: drill }
+}
+
+fn copy_of(typed: Str) -> Attempt {
+  words = line.words().map(word => word.char_list())
+  sent = Exercise { kind: :random(:groups), focus: ['H'], words }
+  attempt.mark(sent, Pace { character_wpm: 20, effective_wpm: 8 }, typed, Moment.epoch())
+}
