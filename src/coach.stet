@@ -110,24 +110,23 @@ pub fn Level.allows(self, step: Step) -> Bool {
   }
 }
 
-pub fn Level.after(self, step: Step) -> Level {
+pub fn Level.apply(edit self, step: Step) {
   require @allows(step)
-  claim not (result.is_faster_than(self) and result.characters.size > @characters.size)
-  claim result.characters
-    == if step is :add_character(new) { @characters + [new] } else { @characters }
+  claim not (@is_faster_than(old self) and @characters.size > (old @characters).size)
+  claim @characters
+    == if step is :add_character(new) { old @characters + [new] } else { old @characters }
 
   match step {
-    :add_character(new) => Level { characters: @characters + [new], pace: @pace }
-    :tighten_spacing => Level {
-      characters: @characters,
-      pace: Pace { ..@pace, effective_wpm: @pace.effective_wpm + 1 },
-      is_tightened_since_new_character: true,
+    :add_character(new) => {
+      @characters.push(new)
+      @is_tightened_since_new_character = false
     }
-    :widen_spacing => Level {
-      ..self,
-      pace: Pace { ..@pace, effective_wpm: @pace.effective_wpm - 1 },
+    :tighten_spacing => {
+      @pace.effective_wpm += 1
+      @is_tightened_since_new_character = true
     }
-    :drill(_) | :repeat | :resume | :review => self
+    :widen_spacing => @pace.effective_wpm -= 1
+    :drill(_) | :repeat | :resume | :review => {}
   }
 }
 

@@ -12,7 +12,7 @@ test "good copies tighten the spacing and add characters in turn, until neither 
   var level = level_at(16), steps = List<Step>()
   for _ in 0..7 {
     step = next_step(level, "KMRSHUA".char_list(), [perfect_copy()])
-    level = level.after(step)
+    level.apply(step)
     steps.push(step)
   }
 
@@ -35,7 +35,9 @@ test "a pass with a lost run never tightens the spacing" {
 test "falling behind widens the spacing, as far as it goes" {
   expect step_after([copy_short_by(6)]) == :widen_spacing
   expect step_after([copy_with([("S", "H", 4)]), copy_short_by(50)]) == :widen_spacing
-  expect level_at(4).after(:widen_spacing) == level_at(3)
+  var level = level_at(4)
+  level.apply(:widen_spacing)
+  expect level == level_at(3)
   expect next_step(level_at(3), "KMRSH".char_list(), [copy_short_by(6)]) == :repeat
 }
 

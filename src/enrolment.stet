@@ -1,15 +1,20 @@
 // One learner's place in one course.
 import random { Rng }
 import server/store
-import ./coach { Level }
+import ./attempt { Attempt }
+import ./coach { Level, Step }
 import ./course { Course }
 import ./exercise { Exercise }
+
+const copies_kept = 20
 
 // There's always exactly one open exercise.
 pub type Enrolment {
   pub readonly level: Level,
   pub readonly exercise_id: Text,
   pub readonly exercise: Exercise,
+  pub readonly recent: List<Attempt> = [],  // oldest first
+  pub readonly copy_count: Int = 0,
 }
   // allow(slow-guard): An exercise is one line long, and an alphabet has at most 200 characters.
   claim @exercise.uses_only(@level.characters)
@@ -20,4 +25,52 @@ pub fn Enrolment.new(taught: Course, exercise_id: Str, edit rng: Rng) -> Enrolme
   level = coach.first_level(taught)
   first = exercise.of_groups(:groups, level.characters, level.characters, edit rng)
   Enrolment { level, exercise_id, exercise: first }
+}
+
+pub data Outcome { attempt: Attempt, step: Step }
+
+// Marks a copy of the open exercise, takes the next step, and opens an exercise to suit it.
+pub fn Enrolment.submit(
+  edit self,
+  typed: Str,
+  taught: Course,
+  next_id: Str,
+  now: Moment,
+  edit rng: Rng,
+) -> Outcome {
+  claim not (@level.is_faster_than(old @level)
+    and @level.characters.size > (old @level).characters.size)
+
+  // The learner is told of every character that they're introduced to, and never loses one.
+  claim @level.characters
+    == if result.step is :add_character(new) {
+      (old @level).characters + [new]
+    } else {
+      (old @level).characters
+    }
+
+  copied = attempt.mark(@exercise, @level.pace, typed, now)
+  @recent.push(copied)
+  if @recent.size > copies_kept { @recent.remove(0) }
+  @copy_count += 1
+
+  step = coach.next_step(@level, taught.teaching_order, @recent)
+  @level.apply(step)
+  @exercise = next_exercise(step, @level.characters, copied, edit rng)
+  @exercise_id = next_id
+  Outcome { attempt: copied, step }
+}
+
+fn next_exercise(step: Step, known: [Char], latest: Attempt, edit rng: Rng) -> Exercise {
+  require not known.is_empty()
+  proved require if step is :drill(pair) { known.has(pair.first) and known.has(pair.second) }
+  claim result.uses_only(known)
+
+  if step is :drill(pair) {
+    return exercise.of_groups(:drill, known, pair.characters(), edit rng)
+  }
+
+  // Short groups give someone who fell behind more pauses to catch up in.
+  style: exercise.Style = if latest.fell_behind() { :short_groups } else { :groups }
+  exercise.of_groups(style, known, known.last_items(1), edit rng)
 }

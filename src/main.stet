@@ -17,7 +17,11 @@ import ./practice
 import ./state { admin_role, database, instructor_role }
 
 // An enrolment can only be read for the callers that these functions let in.
-claim never uses private_rows.read_as except [access.reader_for, access.writer_for]
+claim never uses private_rows.read_as except [
+  access.reader_for,
+  access.writer_for,
+  state.State.rules,
+]
 
 fn add_routes(edit router: http.Router<Text>) {
   accounts.add_routes(edit router)

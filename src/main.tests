@@ -1,5 +1,6 @@
 // These tests run the real server on a simulated network, disk and clock.
 import json
+import tasks
 import server/scenarios { Reply, TestClient, anonymous, as_user, day, kill, start, wait }
 
 with scenarios
@@ -104,5 +105,107 @@ test "there's no exercise for someone who isn't in the course" {
     expect bo.delete("{path}/enrolment").status() == 404
     expect ann.delete("{path}/enrolment").status() == 204
     expect ann.get("{path}/exercise").status() == 404
+  })
+}
+
+fn send_copy(learner: TestClient, path: Str, issued: Reply, typed: Str) -> Reply {
+  body = json.object().put("text", typed).finish()
+  learner.post("{path}/exercises/{issued.text_at("id")}/copy", body)
+}
+
+// Fetches the open exercise, and types what `to_typed` makes of its sound.
+fn practice_once(learner: TestClient, path: Str, to_typed: fn(Str) -> Text) -> Reply {
+  issued = learner.get("{path}/exercise")
+  send_copy(learner, path, issued, to_typed(hear(issued)))
+}
+
+// Returns the action that follows a perfect copy.
+fn copy_well(learner: TestClient, path: Str) -> Text {
+  practice_once(learner, path, heard => heard.lower_ascii()).text_at("next.action")
+}
+
+test "dropping the first character is one mistake" {
+  with_server(() => {
+    path = add_course(small_course)
+    marked = practice_once(enrolled("ann", path), path, heard => heard[1..])
+    expect marked.int_at("result.mistakes") == 1 and marked.json_at("result.passed") == "true"
+    expect marked.text_at("result.dropped") == marked.text_at("result.sent")[..1]
+    expect marked.int_at("marks.size") == 50 and marked.body.count(`"correct"`) == 49
+  })
+}
+
+test "good copies bring tighter spacing, and then a character that's played first" {
+  with_server(() => {
+    path = add_course(small_course)
+    ann = enrolled("ann", path)
+    first = ann.get("{path}/exercise")
+    expect copy_well(ann, path) == "tighten_spacing"
+    second = ann.get("{path}/exercise")
+    expect second.int_at("timing.word_gap_ms") < first.int_at("timing.word_gap_ms")
+    expect second.text_at("characters") == "KM"
+
+    expect copy_well(ann, path) == "add_character"
+    third = ann.get("{path}/exercise")
+    expect third.json_at("timing") == second.json_at("timing")
+    expect third.text_at("focus.0.character") == "S" and third.int_at("focus.0.signal.size") == 3
+    expect hear(third).count("S") >= 15 and not hear(third).contains("H")
+  })
+}
+
+test "falling behind brings wider spacing and shorter groups" {
+  with_server(() => {
+    path = add_course(small_course)
+    ann = enrolled("ann", path)
+    marked = practice_once(ann, path, heard => heard[..36])
+    expect marked.int_at("result.lost_runs.size") == 1 and marked.int_at("result.mistakes") == 20
+    expect marked.int_at("result.confusions.size") == 0
+    expect marked.text_at("next.action") == "widen_spacing"
+    next = ann.get("{path}/exercise")
+    expect next.int_at("effective_wpm") == 7 and next.text_at("kind") == "short_groups"
+    expect copy_well(ann, path) == "resume"
+  })
+}
+
+test "a confusion is drilled" {
+  with_server(() => {
+    path = add_course(small_course)
+    ann = enrolled("ann", path)
+    for _ in 0..4 { _ = copy_well(ann, path) }
+    marked = practice_once(ann, path, heard => heard.replace("H", "S"))
+    expect marked.json_at("result.confusions.0") == `{"sent":"H","typed":"S"}`
+    expect marked.json_at("next") == `{"action":"drill","characters":"HS"}`
+    drill = ann.get("{path}/exercise")
+    expect drill.text_at("kind") == "drill" and hear(drill).count("S") == 20
+  })
+}
+
+test "when three copies of one exercise arrive together, one is marked" {
+  with_server(() => {
+    path = add_course(small_course)
+    ann = enrolled("ann", path)
+    issued = ann.get("{path}/exercise")
+    statuses = simulate(only: [], () => {
+      tasks.map_index(3, _ => send_copy(ann, path, issued, hear(issued)).status())
+    })
+
+    expect statuses.sorted() == [200, 409, 409]
+    next = ann.get("{path}/exercise")
+    expect next.int_at("effective_wpm") == 9 and next.text_at("characters") == "KM"
+  })
+}
+
+test "whatever fails, an acknowledged copy is kept and a retry doesn't count twice" {
+  with_server(() => {
+    path = add_course(small_course)
+    ann = enrolled("ann", path).with_header("idempotency-key", "first copy")
+    issued = ann.get("{path}/exercise")
+    reply = simulate(() => send_copy(ann, path, issued, hear(issued)))
+    if reply.end is :status(200) {
+      expect ann.get("{path}/exercise").int_at("effective_wpm") == 9
+    }
+
+    expect send_copy(ann, path, issued, hear(issued)).text_at("next.action") == "tighten_spacing"
+    next = ann.get("{path}/exercise")
+    expect next.int_at("effective_wpm") == 9 and next.text_at("characters") == "KM"
   })
 }

@@ -10,11 +10,13 @@ import ./course { Course }
 import ./enrolment { Enrolment }
 import ./morse { Code, Pulse, Timing }
 import ./state { database }
+import ./views { AttemptView, MarkView, StepView }
 
 pub fn add_routes(edit router: http.Router<Text>) {
   router.write("POST /courses/:course_id/enrolment", enrol)
   router.write("DELETE /courses/:course_id/enrolment", withdraw)
   router.read("GET /courses/:course_id/exercise", show_exercise)
+  router.write("POST /courses/:course_id/exercises/:exercise_id/copy", submit_copy)
 }
 
 // A character by itself, for a client to play before the exercise.
@@ -86,5 +88,34 @@ fn show_exercise(caller: SignedIn<Text>, request: Request, course_id: Str) -> Ex
   database.read(request, state => {
     enrolled = access.own_enrolment(state, access.reader_for(caller), course_id)
     exercise_view(enrolled, error.found(state.courses.get(course_id)))
+  })
+}
+
+type Typed = Text where it.char_count() <= 500, "must be at most 500 characters"
+data NewCopy is Json { text: Typed }
+data Marked is Json { result: AttemptView, marks: List<MarkView>, next: StepView }
+
+fn submit_copy(
+  caller: SignedIn<Text>,
+  request: Request,
+  course_id: Str,
+  exercise_id: Str,
+  new: NewCopy,
+) -> Response {
+  database.write(request, caller, (state, tx) => {
+    learner = access.writer_for(tx)
+    var enrolled = access.own_enrolment(state, learner, course_id), rng = fresh_rng()
+    if enrolled.exercise_id != exercise_id {
+      fail error.conflict("that isn't your open exercise", code: "not_open")
+    }
+
+    taught = error.found(state.courses.get(course_id))
+    outcome = enrolled.submit(new.text, taught, tx.new_id(), tx.now, edit rng)
+    state.enrolments.put(learner.key(course_id), Private(tx.user_id, enrolled))
+    http.json_of(200, Marked {
+      result: views.of_attempt(outcome.attempt),
+      marks: outcome.attempt.marks.map(mark => views.of_mark(mark)),
+      next: views.of_step(outcome.step),
+    })
   })
 }

@@ -44,6 +44,21 @@ pub State is saved_state.Stored {
 
     tx.guard_rule("only its learner changes an enrolment", only_own)
 
+    one_at_a_time = enrolments.all_changes(before.enrolments, (_, old_row, new_row) => {
+      if old_row is some(was)
+          and new_row is some(now)
+          and was.read(private_rows.read_as(was.owner)) is some(earlier)
+          and now.read(private_rows.read_as(now.owner)) is some(later) {
+        later.level.characters.size <= earlier.level.characters.size
+          or not later.level.is_faster_than(earlier.level)
+      } else {
+        true
+      }
+    })
+
+    kept_one_at_a_time = tx.keeps_rule("speed and characters never rise together", one_at_a_time)
+    proved require kept_one_at_a_time
+
     tx.guard_rule(
       "the club has at most 200 courses",
       courses.size() <= max_courses,

@@ -55,3 +55,20 @@ test "a removed member's results are deleted, and nobody else's are" {
   state.remove_member(edit tx, "ann")
   expect state.enrolments.all().keys() == [("bo", "koch")]
 }
+
+// Gives Ann this many perfect copies in one change. The first tightens her spacing, and the second
+// adds a character.
+fn copy_perfectly(edit state: State, times: Int) {
+  var rng = random.new(1), enrolled = Enrolment(sample_course(), "first", edit rng)
+  for _ in 0..times {
+    typed = course.text_of(enrolled.exercise.characters())
+    _ = enrolled.submit(typed, sample_course(), "next", Moment.epoch(), edit rng)
+  }
+
+  state.enrolments.put(("ann", "koch"), Private("ann", enrolled))
+}
+
+test "speed and characters never rise together" {
+  expect is_allowed(0, state => copy_perfectly(edit state, 1))
+  expect not is_allowed(0, state => copy_perfectly(edit state, 2))
+}
