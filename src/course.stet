@@ -12,6 +12,8 @@ pub const placeholder: Char = '*'
 pub const first_lesson_size = 2
 
 const max_alphabet_size = 200
+const max_list_size = 5_000
+const max_word_length = 30
 
 pub type Title = Text where 1 <= it.char_count() <= 100
 pub type Alphabet = Map<Char, Code>
@@ -81,6 +83,30 @@ fn read_alphabet(written: Map<Text, Code>) -> Alphabet {
   }
 
   alphabet
+}
+
+pub type ListName = Text where 1 <= it.char_count() <= 100
+
+pub data WordList { words: List<Text> }
+
+// Fails with 400, naming the word, unless each one can be sent in this alphabet.
+pub fn WordList.new(written: [Text], alphabet: Alphabet) -> WordList {
+  if written.size > max_list_size { fail invalid("words", "has over 5,000 words") }
+  var words = Set<Text>()
+  for at, word in written {
+    characters = characters_in(word)
+    if unicode.words(word).size != 1 or characters.size > max_word_length {
+      fail invalid("words[{at}]", "must be one word of at most 30 characters")
+    }
+
+    if not characters.all(character => alphabet.has(character)) {
+      fail invalid("words[{at}]", "has a character that isn't in the alphabet")
+    }
+
+    words.add(text_of(characters))
+  }
+
+  WordList { words: words.keys() }
 }
 
 fn invalid(field: Str, take reason: error.Sentence) -> error.Error {

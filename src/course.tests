@@ -40,3 +40,10 @@ test "spacing can't be tighter than the characters' own speed" {
   expect bad_field(Draft { ..usual, effective_wpm: 20 }) is none
   expect bad_field(Draft { ..usual, effective_wpm: 21 }) == "effective_wpm"
 }
+
+test "a word list has each word once, in the alphabet's case" {
+  alphabet = draft([("K", "-.-"), ("M", "--")], "KM").to_course().alphabet
+  expect WordList(["km", " mmk ", "KM"], alphabet).words == ["KM", "MMK"]
+  bad: Text = each("", " ", "K M", "KR", "K".repeat(31))
+  expect WordList(["KM", bad], alphabet) fails error.Error { status: 400, .. }
+}

@@ -30,10 +30,12 @@ pub fn Enrolment.new(taught: Course, exercise_id: Str, edit rng: Rng) -> Enrolme
 pub data Outcome { attempt: Attempt, step: Step }
 
 // Marks a copy of the open exercise, takes the next step, and opens an exercise to suit it.
+// `vocabulary` may be large, so it's only fetched for an exercise of words.
 pub fn Enrolment.submit(
   edit self,
   typed: Str,
   taught: Course,
+  vocabulary: pure fn() -> List<Text>,
   next_id: Str,
   now: Moment,
   edit rng: Rng,
@@ -56,12 +58,18 @@ pub fn Enrolment.submit(
 
   step = coach.next_step(@level, taught.teaching_order, @recent)
   @level.apply(step)
-  @exercise = next_exercise(step, @level.characters, copied, edit rng)
+  @exercise = next_exercise(step, @level.characters, copied, vocabulary, edit rng)
   @exercise_id = next_id
   Outcome { attempt: copied, step }
 }
 
-fn next_exercise(step: Step, known: [Char], latest: Attempt, edit rng: Rng) -> Exercise {
+fn next_exercise(
+  step: Step,
+  known: [Char],
+  latest: Attempt,
+  vocabulary: pure fn() -> List<Text>,
+  edit rng: Rng,
+) -> Exercise {
   require not known.is_empty()
   proved require if step is :drill(pair) { known.has(pair.first) and known.has(pair.second) }
   claim result.uses_only(known)
@@ -69,6 +77,10 @@ fn next_exercise(step: Step, known: [Char], latest: Attempt, edit rng: Rng) -> E
   if step is :drill(pair) {
     return exercise.of_groups(:drill, known, pair.characters(), edit rng)
   }
+
+  // Tighter spacing is tried on real words, and a finished course alternates them with groups.
+  wants_words = step is :tighten_spacing or (step is :review and latest.exercise.kind is not :words)
+  if wants_words and exercise.of_words(vocabulary(), known, edit rng) is some(made) { return made }
 
   // Short groups give someone who fell behind more pauses to catch up in.
   style: exercise.Style = if latest.fell_behind() { :short_groups } else { :groups }

@@ -15,6 +15,7 @@ import ./accounts
 import ./courses
 import ./practice
 import ./state { admin_role, database, instructor_role }
+import ./word_lists
 
 // An enrolment can only be read for the callers that these functions let in.
 claim never uses private_rows.read_as except [
@@ -26,6 +27,7 @@ claim never uses private_rows.read_as except [
 fn add_routes(edit router: http.Router<Text>) {
   accounts.add_routes(edit router)
   courses.add_routes(edit router)
+  word_lists.add_routes(edit router)
   practice.add_routes(edit router)
   router.health("/healthz", () => true)
 }

@@ -110,7 +110,14 @@ fn submit_copy(
     }
 
     taught = error.found(state.courses.get(course_id))
-    outcome = enrolled.submit(new.text, taught, tx.new_id(), tx.now, edit rng)
+    outcome = enrolled.submit(
+      new.text,
+      taught,
+      () => state.vocabulary(course_id),
+      tx.new_id(),
+      tx.now,
+      edit rng,
+    )
     state.enrolments.put(learner.key(course_id), Private(tx.user_id, enrolled))
     http.json_of(200, Marked {
       result: views.of_attempt(outcome.attempt),

@@ -2,7 +2,7 @@
 import server/private_rows { Private }
 import server/saved_state { Tx }
 import server/store
-import ./course { Course }
+import ./course { Course, WordList }
 import ./enrolment { Enrolment }
 
 // A higher role includes the lower ones.
@@ -10,9 +10,13 @@ pub const instructor_role = 1
 pub const admin_role = 2
 
 const max_courses = 200
+const max_lists_in_course = 20
 
 pub type State {
   pub courses: store.Table<Text, Course> = store.Table(),
+
+  // By course and name.
+  pub word_lists: store.Table<(Text, Text), WordList> = store.Table(),
 
   // By learner and course.
   pub enrolments: store.Table<(Text, Text), Private<Enrolment>> = store.Table(),
@@ -22,9 +26,14 @@ pub State is store.Tables
 
 pub const database = saved_state.Database<State>.new()
 
+pub fn State.vocabulary(self, course_id: Str) -> List<Text> {
+  @word_lists.all().under(course_id).values().flat_map(list => list.words)
+}
+
 // Deletes a removed member's results. The library calls it as that member.
 pub fn State.remove_member(edit self, edit tx: Tx, _member_id: Str) {
-  State { courses: _, enrolments: _ } = self  // A new table won't compile until it's listed here.
+  // A new table won't compile until it's listed here.
+  State { courses: _, word_lists: _, enrolments: _ } = self
   _ = @enrolments.remove_range(:under(tx.user_id))
 }
 
@@ -33,9 +42,10 @@ pub State is saved_state.Stored {
 
   fn rules(before: State, after: State, edit tx: Tx) {
     // A new table won't compile until it's listed here.
-    State { courses, enrolments } = after
+    State { courses, word_lists, enrolments } = after
 
     by_instructor = courses.all_changes(before.courses, (_, _, _) => tx.role >= instructor_role)
+      and word_lists.all_changes(before.word_lists, (_, _, _) => tx.role >= instructor_role)
     tx.guard_rule("only an instructor changes a course", by_instructor)
 
     only_own = enrolments.all_changes(before.enrolments, ((learner_id, _), _, stored) => {
@@ -63,6 +73,16 @@ pub State is saved_state.Stored {
       "the club has at most 200 courses",
       courses.size() <= max_courses,
       message: "The club has too many courses.",
+    )
+
+    few_lists = word_lists.all_changes(before.word_lists, ((course_id, _), _, _) => {
+      word_lists.count_under(course_id) <= max_lists_in_course
+    })
+
+    tx.guard_rule(
+      "a course has at most 20 word lists",
+      few_lists,
+      message: "This course has too many word lists.",
     )
   }
 }

@@ -29,15 +29,27 @@ fn add_courses(edit state: State, count: Int) {
   for i in 0..count { state.courses.put("{i}", sample_course()) }
 }
 
+fn add_lists(edit state: State, count: Int) {
+  for i in 0..count {
+    state.word_lists.put(("koch", "{i}"), WordList { words: ["KM"] })
+  }
+}
+
 test "only an instructor changes a course" {
   expect is_allowed(instructor_role, state => state.courses.remove("koch"))
   expect not is_allowed(0, state => state.courses.remove("koch"))
   expect not is_allowed(0, state => add_courses(edit state, 1))
+  expect not is_allowed(0, state => add_lists(edit state, 1))
 }
 
 test "the club has at most 200 courses" {
   expect is_allowed(instructor_role, state => add_courses(edit state, 199))
   expect not is_allowed(instructor_role, state => add_courses(edit state, 200))
+}
+
+test "a course has at most 20 word lists" {
+  expect is_allowed(instructor_role, state => add_lists(edit state, 20))
+  expect not is_allowed(instructor_role, state => add_lists(edit state, 21))
 }
 
 test "only its learner changes an enrolment" {
@@ -62,7 +74,7 @@ fn copy_perfectly(edit state: State, times: Int) {
   var rng = random.new(1), enrolled = Enrolment(sample_course(), "first", edit rng)
   for _ in 0..times {
     typed = course.text_of(enrolled.exercise.characters())
-    _ = enrolled.submit(typed, sample_course(), "next", Moment.epoch(), edit rng)
+    _ = enrolled.submit(typed, sample_course(), () => [], "next", Moment.epoch(), edit rng)
   }
 
   state.enrolments.put(("ann", "koch"), Private("ann", enrolled))
