@@ -239,3 +239,49 @@ test "tighter spacing is tried on the words that the learner can spell" {
     expect Set.of(hear(issued).words().list()) == Set.of(["KM", "MK", "KK", "MM", "KMK"])
   })
 }
+
+test "members read courses, and instructors remove those that nobody is in" {
+  with_server(() => {
+    (path, elmer) = (add_course(small_course), log_in("elmer"))
+    ann = enrolled("ann", path)
+    expect ann.get("/courses").text_at("courses.0.title") == "First steps"
+    expect ann.get(path).text_at("teaching_order") == "KMSH"
+    expect ann.put(path, small_course).status() == 403 and ann.delete(path).status() == 403
+    expect elmer.put(path, small_course.replace(`"h":`, `"x":`).replace("kmsh", "kms")).status()
+      == 409
+    expect elmer.delete(path).status() == 409
+
+    expect elmer.put("{path}/word-lists/calls", some_words).status() == 200
+    expect ann.delete("{path}/enrolment").status() == 204
+    expect elmer.delete(path).status() == 204
+    expect ann.get(path).status() == 404 and elmer.get("{path}/word-lists/calls").status() == 404
+    expect elmer.put(path, small_course).status() == 404
+  })
+}
+
+test "revising a course changes what comes next, and not what a learner has" {
+  with_server(() => {
+    path = add_course(small_course)
+    ann = enrolled("ann", path)
+    first = ann.get("{path}/exercise")
+    revised = small_course.replace(`"kmsh"`, `"hskm","character_wpm":30,"effective_wpm":25`)
+    expect log_in("elmer").put(path, revised).status() == 200
+    expect ann.get("{path}/exercise").body == first.body
+
+    for _ in 0..2 { _ = copy_well(ann, path) }
+    next = ann.get("{path}/exercise")
+    expect next.text_at("characters") == "KMH" and next.int_at("effective_wpm") == 9
+    expect enrolled("bo", path).get("{path}/exercise").text_at("characters") == "HS"
+  })
+}
+
+test "a course is never deleted from under someone who is enrolling" {
+  with_server(() => {
+    (path, elmer, ann) = (add_course(small_course), log_in("elmer"), sign_up("ann"))
+    statuses = simulate(only: [], () => {
+      tasks.all(() => ann.post("{path}/enrolment", "").status(), () => elmer.delete(path).status())
+    })
+
+    expect statuses == (201, 409) or statuses == (404, 204)
+  })
+}

@@ -12,6 +12,12 @@ pub const admin_role = 2
 const max_courses = 200
 const max_lists_in_course = 20
 
+pub data EnrolmentIndexes { course: store.Index<Text> }
+
+pub EnrolmentIndexes is store.Indexes<(Text, Text), Private<Enrolment>> {
+  fn add_keys(edit self, key: (Text, Text), _stored: Private<Enrolment>) { @course.add(key.1) }
+}
+
 pub type State {
   pub courses: store.Table<Text, Course> = store.Table(),
 
@@ -19,7 +25,8 @@ pub type State {
   pub word_lists: store.Table<(Text, Text), WordList> = store.Table(),
 
   // By learner and course.
-  pub enrolments: store.Table<(Text, Text), Private<Enrolment>> = store.Table(),
+  pub enrolments: store.Table<(Text, Text), Private<Enrolment>, store.InMemory, EnrolmentIndexes> =
+    store.Table(),
 }
 
 pub State is store.Tables
@@ -47,6 +54,20 @@ pub State is saved_state.Stored {
     by_instructor = courses.all_changes(before.courses, (_, _, _) => tx.role >= instructor_role)
       and word_lists.all_changes(before.word_lists, (_, _, _) => tx.role >= instructor_role)
     tx.guard_rule("only an instructor changes a course", by_instructor)
+
+    // Otherwise a learner's exercise could have a character that has no sound.
+    keeps_characters = courses.all_changes(before.courses, (course_id, old_course, new_course) => {
+      was = old_course else return true
+      enrolments.count_by(it => it.course, course_id) == 0
+        or (new_course is some(now)
+          and was.alphabet.all((character, _) => now.alphabet.has(character)))
+    })
+
+    tx.guard_rule(
+      "a course with learners keeps its characters",
+      keeps_characters,
+      message: "While a course has learners, neither it nor any of its characters can be removed.",
+    )
 
     only_own = enrolments.all_changes(before.enrolments, ((learner_id, _), _, stored) => {
       learner_id == tx.user_id and (stored is none or stored?.owner == learner_id)

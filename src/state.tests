@@ -7,7 +7,7 @@ import ./morse
 // Returns whether the rules let Ann make the edit, when she has this role. She and Bo are enrolled.
 fn is_allowed(role: Int, make_edit: fn(edit State)) -> Bool {
   var before = State {}
-  before.courses.put("koch", sample_course())
+  for id in ["koch", "unused"] { before.courses.put(id, sample_course()) }
   for name in ["ann", "bo"] { enrol(edit before, name) }
   var after = copy before, tx = saved_state.fake_tx("ann", Moment.epoch(), role: role)
   make_edit(edit after)
@@ -36,20 +36,30 @@ fn add_lists(edit state: State, count: Int) {
 }
 
 test "only an instructor changes a course" {
-  expect is_allowed(instructor_role, state => state.courses.remove("koch"))
-  expect not is_allowed(0, state => state.courses.remove("koch"))
+  expect is_allowed(instructor_role, state => state.courses.remove("unused"))
+  expect not is_allowed(0, state => state.courses.remove("unused"))
   expect not is_allowed(0, state => add_courses(edit state, 1))
   expect not is_allowed(0, state => add_lists(edit state, 1))
 }
 
 test "the club has at most 200 courses" {
-  expect is_allowed(instructor_role, state => add_courses(edit state, 199))
-  expect not is_allowed(instructor_role, state => add_courses(edit state, 200))
+  expect is_allowed(instructor_role, state => add_courses(edit state, 198))
+  expect not is_allowed(instructor_role, state => add_courses(edit state, 199))
 }
 
 test "a course has at most 20 word lists" {
   expect is_allowed(instructor_role, state => add_lists(edit state, 20))
   expect not is_allowed(instructor_role, state => add_lists(edit state, 21))
+}
+
+test "a course with learners keeps its characters" {
+  var smaller = sample_course()
+  smaller.teaching_order = ['K', 'M']
+  expect is_allowed(instructor_role, state => state.courses.put("koch", smaller))
+  _ = smaller.alphabet.swap_remove('S')
+  expect is_allowed(instructor_role, state => state.courses.put("unused", smaller))
+  expect not is_allowed(instructor_role, state => state.courses.put("koch", smaller))
+  expect not is_allowed(instructor_role, state => state.courses.remove("koch"))
 }
 
 test "only its learner changes an enrolment" {
