@@ -5,6 +5,7 @@ import ./attempt { Attempt }
 import ./coach { Level, Step }
 import ./course { Course }
 import ./exercise { Exercise }
+import ./sticking_points
 
 const copies_kept = 20
 
@@ -58,7 +59,7 @@ pub fn Enrolment.submit(
 
   step = coach.next_step(@level, taught.teaching_order, @recent)
   @level.apply(step)
-  @exercise = next_exercise(step, @level.characters, copied, vocabulary, edit rng)
+  @exercise = next_exercise(step, @level.characters, @recent, vocabulary, edit rng)
   @exercise_id = next_id
   Outcome { attempt: copied, step }
 }
@@ -66,11 +67,11 @@ pub fn Enrolment.submit(
 fn next_exercise(
   step: Step,
   known: [Char],
-  latest: Attempt,
+  recent: [Attempt],
   vocabulary: pure fn() -> List<Text>,
   edit rng: Rng,
 ) -> Exercise {
-  require not known.is_empty()
+  require not known.is_empty() and not recent.is_empty()
   proved require if step is :drill(pair) { known.has(pair.first) and known.has(pair.second) }
   claim result.uses_only(known)
 
@@ -78,11 +79,28 @@ fn next_exercise(
     return exercise.of_groups(:drill, known, pair.characters(), edit rng)
   }
 
+  latest = recent[recent.size - 1]
+
   // Tighter spacing is tried on real words, and a finished course alternates them with groups.
   wants_words = step is :tighten_spacing or (step is :review and latest.exercise.kind is not :words)
   if wants_words and exercise.of_words(vocabulary(), known, edit rng) is some(made) { return made }
 
   // Short groups give someone who fell behind more pauses to catch up in.
   style: exercise.Style = if latest.fell_behind() { :short_groups } else { :groups }
-  exercise.of_groups(style, known, known.last_items(1), edit rng)
+  focus = if step is :add_character(_) {
+    copy known.last_items(1)
+  } else {
+    in_need_of_practice(known, recent)
+  }
+
+  exercise.of_groups(style, known, focus, edit rng)
+}
+
+// The newest character, and the two weakest.
+fn in_need_of_practice(known: [Char], recent: [Attempt]) -> List<Char> {
+  require not known.is_empty()
+  claim every character in result { known.has(character) }
+
+  weakest = sticking_points.find(recent).weak_characters.first_items(2).map(it => it.character)
+  known.filter(character => character == known[known.size - 1] or weakest.has(character))
 }

@@ -1,0 +1,74 @@
+import ./morse
+
+fn koch() -> Course {
+  alphabet: Map<Text, morse.Code> =
+    Map.of_pairs([("K", "-.-"), ("M", "--"), ("R", ".-."), ("S", "..."), ("H", "....")])
+  course.Draft { title: "Koch", alphabet, teaching_order: "KMRSH", effective_wpm: 16 }.to_course()
+}
+
+const words: List<Text> = ["KM", "MK", "KK", "MM", "KMK", "MRS", "SHH"]
+
+fn Enrolment.text(self) -> Text { course.text_of(@exercise.characters()) }
+
+fn Enrolment.answer(edit self, typed: Str, edit rng: Rng) -> Step {
+  @submit(typed, koch(), () => words, "next", Moment.epoch(), edit rng).step
+}
+
+// Returns a learner who has every character, at full speed.
+fn graduate(edit rng: Rng) -> Enrolment {
+  var enrolled = Enrolment(koch(), "first", edit rng)
+  for _ in 0..7 { _ = enrolled.answer(enrolled.text(), edit rng) }
+  enrolled
+}
+
+test "a character that keeps being dropped gets extra practice, beside the newest" {
+  var rng = random.new(1), enrolled = Enrolment(koch(), "first", edit rng)
+  for _ in 0..2 { _ = enrolled.answer(enrolled.text(), edit rng) }
+  expect enrolled.exercise.focus == ['R']
+  for _ in 0..3 {
+    _ = enrolled.answer(enrolled.text().replace("K", "*"), edit rng)
+  }
+
+  expect enrolled.exercise.focus == ['K', 'R']
+}
+
+test "a finished course alternates words with groups, and keeps the last twenty copies" {
+  var rng = random.new(1), enrolled = graduate(edit rng)
+  for _ in 0..15 {
+    was_words = enrolled.exercise.kind is :words
+    expect enrolled.answer(enrolled.text(), edit rng) == :review
+    expect (enrolled.exercise.kind is :words) != was_words
+  }
+
+  expect enrolled.copy_count == 22 and enrolled.recent.size == 20
+}
+
+type Habit = perfect | blank | stops_halfway | confuses_k_with_m | types_h_for_k | anything(Text)
+type Habits = List<Habit> where it.size <= 30
+
+test "whatever a learner types, the rules hold, and good copies then finish the course" (
+  habits: Habits,
+  seed: Int,
+) {
+  var rng = random.new(seed), enrolled = Enrolment(koch(), "first", edit rng)
+  for habit in habits {
+    (sent, before) = (enrolled.text(), enrolled.level)
+    typed: Text = match habit {
+      :perfect => sent
+      :blank => ""
+      :stops_halfway => sent[..25]
+      :confuses_k_with_m => sent.replace("K", "M")
+      :types_h_for_k => sent.replace("K", "H")
+      :anything(text) => text
+    }
+
+    _ = enrolled.answer(typed, edit rng)
+    known = course.text_of(enrolled.level.characters)
+    expect "KMRSH".starts_with(known) and enrolled.text().bytes.all(letter => known.has(letter))
+    expect enrolled.text().size >= 50
+    expect known.size == before.characters.size or enrolled.level.pace == before.pace
+  }
+
+  for _ in 0..30 { _ = enrolled.answer(enrolled.text(), edit rng) }
+  expect enrolled.level.characters.size == 5 and enrolled.level.pace.effective_wpm == 20
+}
