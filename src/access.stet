@@ -1,7 +1,7 @@
 // Who may look inside an enrolment. Handlers do that only through these functions.
 import error
 import server/http
-import server/private_rows { Reader }
+import server/private_rows { Private, Reader }
 import server/saved_state { Tx }
 import ./enrolment { Enrolment }
 import ./state { State }
@@ -32,4 +32,9 @@ pub fn own_enrolment(state: State, learner: Learner, course_id: Str) -> Enrolmen
 
   stored = error.found(state.enrolments.get(learner.key(course_id)))
   error.found(stored.read(learner.reader))
+}
+
+// Only the server library can make a Staff, and only for an instructor or the admin.
+pub fn read_as_instructor(_instructor: http.Staff<Text>, stored: Private<Enrolment>) -> Enrolment {
+  stored.read(private_rows.read_as(stored.owner)) else panic("a row can be read as its owner")
 }

@@ -14,6 +14,7 @@ import ./access
 import ./accounts
 import ./courses
 import ./practice
+import ./progress
 import ./state { admin_role, database, instructor_role }
 import ./word_lists
 
@@ -21,6 +22,7 @@ import ./word_lists
 claim never uses private_rows.read_as except [
   access.reader_for,
   access.writer_for,
+  access.read_as_instructor,
   state.State.rules,
 ]
 
@@ -29,6 +31,7 @@ fn add_routes(edit router: http.Router<Text>) {
   courses.add_routes(edit router)
   word_lists.add_routes(edit router)
   practice.add_routes(edit router)
+  progress.add_routes(edit router)
   router.health("/healthz", () => true)
 }
 

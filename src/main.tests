@@ -285,3 +285,31 @@ test "a course is never deleted from under someone who is enrolling" {
     expect statuses == (201, 409) or statuses == (404, 204)
   })
 }
+
+test "instructors see each learner's sticking points, and learners see only their own" {
+  with_server(() => {
+    (path, elmer) = (add_course(small_course), log_in("elmer"))
+    (ann, bo) = (enrolled("ann", path), enrolled("bo", path))
+    for _ in 0..4 { _ = copy_well(ann, path) }
+    times = practice_once(ann, path, heard => heard.replace("H", "S")).int_at("result.mistakes")
+    _ = practice_once(bo, path, heard => heard[..36])
+
+    first = elmer.get("{path}/learners?limit=1")
+    expect first.text_at("learners.0.name") == "ann" and first.int_at("learners.0.copies") == 5
+    points = "learners.0.sticking_points"
+    expect first.text_at("{points}.weak_characters.0.character") == "H"
+    expect first.int_at("{points}.confusions.0.times") == times
+    second = elmer.get("{path}/learners?limit=1&from={first.text_at("next")}")
+    expect second.int_at("{points}.lost_characters") == 20 and second.json_at("next") == "null"
+
+    anns_page = "{path}/learners/{first.text_at("learners.0.id")}"
+    own = ann.get("{path}/progress")
+    expect own.int_at("recent.size") == 5 and own.int_at("recent.0.mistakes") == times
+    expect elmer.get(anns_page).body == own.body
+    expect bo.get(anns_page).status() == 403 and bo.get("{path}/learners").status() == 403
+
+    expect ann.delete("/me").status() == 204
+    expect elmer.get(anns_page).status() == 404
+    expect elmer.get("{path}/learners").int_at("learners.size") == 1
+  })
+}

@@ -1,0 +1,115 @@
+// The routes that show how a learner is getting on, to them and to instructors.
+import error
+import json { Json }
+import server/http { Request, SignedIn, Staff }
+import server/members
+import server/verbs { Verbs }
+import ./access
+import ./enrolment { Enrolment }
+import ./state { database }
+import ./views { AttemptView }
+import ./sticking_points
+import ./course
+
+pub fn add_routes(edit router: http.Router<Text>) {
+  router.read("GET /courses/:course_id/progress", show_own)
+  router.read("GET /courses/:course_id/learners", list_learners)
+  router.read("GET /courses/:course_id/learners/:learner_id", show_learner)
+}
+
+data WeakCharacter is Json { character: Text, heard: Int, missed: Int }
+data RepeatedConfusion is Json { sent: Text, typed: Text, times: Int }
+
+data StickingPointsView is Json {
+  weak_characters: List<WeakCharacter>,
+  confusions: List<RepeatedConfusion>,
+  lost_runs: Int,
+  lost_characters: Int,
+}
+
+data Standing is Json {
+  id: Text,
+  name: Text,
+  characters: Text,
+  character_wpm: Int,
+  effective_wpm: Int,
+  copies: Int,
+  last_copy_at: Moment?,
+  sticking_points: StickingPointsView,
+}
+
+data Progress is Json { learner: Standing, recent: List<AttemptView> }
+
+// Returns none for a member who has just left, and whose results are about to be deleted.
+fn standing(member: members.Member?, enrolled: Enrolment) -> Standing? {
+  members.Member { id, name, .. } = try member
+  found = sticking_points.find(enrolled.recent)
+  Standing {
+    id,
+    name,
+    characters: course.text_of(enrolled.level.characters),
+    character_wpm: enrolled.level.pace.character_wpm,
+    effective_wpm: enrolled.level.pace.effective_wpm,
+    copies: enrolled.copy_count,
+    last_copy_at: enrolled.recent.last()?.at,
+    sticking_points: StickingPointsView {
+      weak_characters: found.weak_characters.map(it => {
+        WeakCharacter { character: "{it.character}", heard: it.heard, missed: it.missed }
+      }),
+      confusions: found.confusions.map(((it, times)) => {
+        RepeatedConfusion { sent: "{it.sent}", typed: "{it.typed}", times }
+      }),
+      lost_runs: found.lost_runs,
+      lost_characters: found.lost_characters,
+    },
+  }
+}
+
+fn progress(member: members.Member?, enrolled: Enrolment) -> Progress {
+  recent = enrolled.recent.reversed().map(copied => views.of_attempt(copied))
+  Progress { learner: error.found(standing(member, enrolled)), recent }
+}
+
+fn show_own(caller: SignedIn<Text>, request: Request, course_id: Str) -> Progress {
+  member = database.members().get(caller.id)
+  database.read(request, state => {
+    progress(member, access.own_enrolment(state, access.reader_for(caller), course_id))
+  })
+}
+
+fn show_learner(
+  instructor: Staff<Text>,
+  request: Request,
+  course_id: Str,
+  learner_id: Str,
+) -> Progress {
+  member = database.members().get(learner_id)
+  database.read(request, state => {
+    stored = error.found(state.enrolments.get((learner_id, course_id)))
+    progress(member, access.read_as_instructor(instructor, stored))
+  })
+}
+
+type PageSize = Int where 1 <= it <= 200
+data Wanted is http.Query { from: Text = "", limit: PageSize = 50 }
+
+data Learners { learners: List<Standing>, next: Text? }
+Learners is Json { writes_null = true }
+
+fn list_learners(
+  instructor: Staff<Text>,
+  request: Request,
+  course_id: Str,
+  wanted: Wanted,
+) -> Learners {
+  club = database.members()
+  database.read(request, state => {
+    if not state.courses.has(course_id) { fail error.not_found() }
+    rows = state.enrolments.all_with_key(it => it.course, course_id)
+    page = rows.page(wanted.from, wanted.limit, ((learner_id, _), stored) => {
+      standing(club.get(learner_id), access.read_as_instructor(instructor, stored))
+    })
+
+    Learners { learners: page.items, next: page.next }
+  })
+}
