@@ -1,10 +1,12 @@
-// Who may look inside an enrolment. Handlers do that only through these functions.
+// Who may look inside an enrolment, or manage members. Handlers do those only through these
+// functions.
 import error
 import server/http
+import server/members
 import server/private_rows { Private, Reader }
 import server/saved_state { Tx }
 import ./enrolment { Enrolment }
-import ./state { State }
+import ./state { admin_role, State }
 
 // A member, who may see their own enrolments.
 pub check Learner { reader: Reader }
@@ -37,4 +39,11 @@ pub fn own_enrolment(state: State, learner: Learner, course_id: Str) -> Enrolmen
 // Only the server library can make a Staff, and only for an instructor or the admin.
 pub fn read_as_instructor(_instructor: http.Staff<Text>, stored: Private<Enrolment>) -> Enrolment {
   stored.read(private_rows.read_as(stored.owner)) else panic("a row can be read as its owner")
+}
+
+pub fn admin_permission(caller: http.Staff<Text>) -> members.Permission {
+  claim succeeds == (caller.role >= admin_role)
+
+  if caller.role < admin_role { fail error.forbidden("only the admin may do that") }
+  members.as_staff(caller)
 }

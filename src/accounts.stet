@@ -1,12 +1,17 @@
-// Signing up, logging in and leaving.
+// Signing up, logging in and leaving, and the admin's say over members.
+import error
 import server/account
-import server/http { Anyone, NoLimit, Request, Response, SignedIn }
+import server/http { Anyone, NoLimit, Request, Response, SignedIn, Staff }
 import server/members
 import server/verbs { Verbs }
-import ./state { database, State }
+import ./access
+import ./state { database, instructor_role, State }
 
 pub fn add_routes(edit router: http.Router<Text>) {
   router.write("POST /logout", log_out)
+  router.write("PUT /instructors/:name", appoint)
+  router.write("DELETE /instructors/:name", dismiss)
+  router.write("DELETE /members/:name", remove)
 
   // These hash a password, so they get a longer time limit.
   router.with(members.slow, group => {
@@ -35,4 +40,30 @@ fn log_out(caller: SignedIn<Text>, request: Request) -> Response {
 fn leave(caller: SignedIn<Text>, request: Request) -> Response {
   password = account.password_if_sent(request)
   members.delete_account(request, caller, password, database, password_grace: 600s)
+}
+
+fn appoint(caller: Staff<Text>, request: Request, name: Str) -> Response {
+  set_role(caller, request, name, instructor_role)
+}
+
+fn dismiss(caller: Staff<Text>, request: Request, name: Str) -> Response {
+  set_role(caller, request, name, 0)
+}
+
+fn set_role(caller: Staff<Text>, request: Request, name: Str, role: Int) -> Response {
+  permission = access.admin_permission(caller)
+  database.write(request, caller, (_, tx) => {
+    member = error.found(tx.members.any_by_name(name))
+    members.set_role(edit tx, member.id, role, permission, database)
+    http.empty(204)
+  })
+}
+
+fn remove(caller: Staff<Text>, request: Request, name: Str) -> Response {
+  permission = access.admin_permission(caller)
+  database.write(request, caller, (_, tx) => {
+    member = error.found(tx.members.any_by_name(name))
+    members.remove_account(edit tx, member.id, permission, database)
+    http.empty(204)
+  })
 }

@@ -1,7 +1,9 @@
 // These tests run the real server on a simulated network, disk and clock.
 import json
 import tasks
-import server/scenarios { Reply, TestClient, anonymous, as_user, day, kill, start, wait }
+import server/scenarios {
+  Reply, TestClient, anonymous, as_user, becomes_true, day, kill, start, wait,
+}
 
 with scenarios
 
@@ -311,5 +313,25 @@ test "instructors see each learner's sticking points, and learners see only thei
     expect ann.delete("/me").status() == 204
     expect elmer.get(anns_page).status() == 404
     expect elmer.get("{path}/learners").int_at("learners.size") == 1
+  })
+}
+
+test "only the admin appoints and dismisses instructors, and removes members" {
+  with_server(() => {
+    (path, elmer, ivy) = (add_course(small_course), log_in("elmer"), sign_up("ivy"))
+    ann = enrolled("ann", path)
+    expect ivy.put("/instructors/ivy", "").status() == 403
+    expect elmer.put("/instructors/nobody", "").status() == 404
+    expect elmer.put("/instructors/ivy", "").status() == 204
+    expect ivy.get("{path}/learners").int_at("learners.size") == 1
+    expect ivy.put("/instructors/ann", "").status() == 403
+    expect ivy.delete("/members/ann").status() == 403
+    expect elmer.delete("/instructors/elmer").status() == 403
+
+    expect elmer.delete("/instructors/ivy").status() == 204
+    expect ivy.get("{path}/learners").status() == 403
+    expect elmer.delete("/members/ann").status() == 204
+    expect ann.get("{path}/exercise").status() == 401
+    expect becomes_true(1m, () => elmer.delete(path).status() == 204)
   })
 }
