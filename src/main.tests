@@ -1,6 +1,9 @@
 // These tests run the real server on a simulated network, disk and clock.
 import json
 import tasks
+import server/access_test { Customer }
+import server/request_search
+import server/two_worlds
 import server/scenarios {
   Reply, TestClient, anonymous, as_user, becomes_true, day, kill, start, wait,
 }
@@ -69,7 +72,8 @@ const ear: [(Str, Str)] = [("-.-", "K"), ("--", "M"), ("...", "S"), ("....", "H"
 // Decodes an exercise at 20 words a minute from its durations alone, as a learner has to.
 fn hear(issued: Reply) -> Text {
   var heard = "", code = ""
-  for tone in json.decode<List<Tone>>(issued.json_at("signal")) {
+  signal = json.try_decode<List<Tone>>(issued.json_at("signal")) else panic("not a signal")
+  for tone in signal {
     expect tone.tone_ms == 60 or tone.tone_ms == 180
     code.add(if tone.tone_ms == 60 { "." } else { "-" })
     if tone.silence_ms == 60 { continue }
@@ -333,5 +337,61 @@ test "only the admin appoints and dismisses instructors, and removes members" {
     expect elmer.delete("/members/ann").status() == 204
     expect ann.get("{path}/exercise").status() == 401
     expect becomes_true(1m, () => elmer.delete(path).status() == 204)
+  })
+}
+
+// A learner is the unit that's kept apart. Their course and its word list are the club's.
+fn set_up_learner(name: Str) -> Customer {
+  (path, elmer) = (add_course(small_course), log_in("elmer"))
+  _ = elmer.put("{path}/word-lists/calls", some_words)
+  (learner, spare) = (enrolled(name, path), log_in(name))
+  _ = practice_once(learner, path, _ => name)
+  other = add_course(small_course.replace(`"kmsh"`, `"km","character_wpm":5,"effective_wpm":4`))
+  _ = elmer.put(other, small_course.replace(`"kmsh"`, `"hs","character_wpm":4,"effective_wpm":3`))
+  _ = copy_well(learner, path)
+  _ = sign_up("{name}_helper")
+  _ = elmer.put("/instructors/{name}_helper", "")
+  _ = elmer.delete("/instructors/{name}_helper")
+  Customer {
+    people: [learner],
+    leavers: [(spare, spare.new_request("POST", "/logout", ""))],
+    staff: [elmer],
+    staff_only: [
+      "POST /courses",
+      "PUT /courses/:course_id",
+      "DELETE /courses/:course_id",
+      "/courses/:course_id/word-lists/*",
+      "/courses/:course_id/learners/*",
+      "/instructors/*",
+      "/members/*",
+    ],
+  }
+}
+
+test "each route keeps learners apart" {
+  set_time_limit(5m)
+  access_test.run(with_server, set_up_learner, [
+    :shared("GET /courses"),
+    :shared("GET /courses/:course_id"),
+    // Anyone may take any course.
+    :shared_input("POST /courses/:course_id/enrolment", "course_id"),
+  ])
+}
+
+test "no sequence of requests breaks a rule or causes a panic" (seed: request_search.Seed) {
+  request_search.run(with_server, seed, set_up_learner)
+}
+
+test "another learner can't tell that Ann has sent a copy" {
+  set_time_limit(5m)
+  two_worlds.run(with_server, worlds => {
+    path = add_course(small_course)
+    (ann, bo) = (enrolled("ann", path), enrolled("bo", path))
+    issued = ann.get("{path}/exercise")
+    _ = worlds.secretly(
+      owner: ann,
+      outsiders: [bo, anonymous()],
+      () => send_copy(ann, path, issued, "KMK"),
+    )
   })
 }
