@@ -1,0 +1,126 @@
+#!/usr/bin/env python3
+"""Runs the built server at its largest sizes, with learners at work together, and then kills it."""
+import json
+import os
+import random
+import subprocess
+import time
+import urllib.error
+import urllib.request
+from concurrent.futures import ThreadPoolExecutor
+
+slowest = {}
+
+
+def start():
+    admin = {"ADMIN_NAME": "elmer", "ADMIN_PASSWORD": "a long password"}
+    server = subprocess.Popen([os.environ["PROGRAM"]], env=os.environ | admin,
+                              stdout=subprocess.PIPE, stderr=subprocess.DEVNULL)
+    assert server.stdout.readline(), "the server didn't start"
+    return server
+
+
+def call(token, method, path, body=None, status=200):
+    headers = {"content-type": "application/json"}
+    if token:
+        headers["authorization"] = f"Bearer {token}"
+    data = None if body is None else json.dumps(body).encode()
+    request = urllib.request.Request(os.environ["URL"] + path, data, headers, method=method)
+    began = time.monotonic()
+    try:
+        reply = urllib.request.urlopen(request, timeout=60)
+    except urllib.error.HTTPError as refusal:
+        reply = refusal
+    text = reply.read()
+    route = method + " /" + "/".join(path.split("?")[0].split("/")[1::2])
+    slowest[route] = max(slowest.get(route, 0), time.monotonic() - began)
+    assert reply.status == status, (method, path, reply.status, text)
+    return json.loads(text)
+
+
+def login(name):
+    return {"name": name, "password": "a long password"}
+
+
+# Two hundred characters of four bytes each, all with the longest code.
+characters = [chr(0x20000 + i) for i in range(200)]
+codes = [f"{i:012b}".replace("0", ".").replace("1", "-") for i in range(200)]
+character_of = dict(zip(codes, characters))
+
+
+def hear(exercise):
+    heard, code, dot = "", "", exercise["timing"]["dot_ms"]
+    for pulse in exercise["signal"]:
+        code += {dot: ".", 3 * dot: "-"}[pulse["tone_ms"]]
+        if pulse["silence_ms"] > dot:
+            heard, code = heard + character_of[code], ""
+    assert set(heard) <= set(exercise["characters"])
+    return heard
+
+
+def practice(token, course, to_typed, status=200):
+    exercise = call(token, "GET", f"{course}/exercise")
+    path = f"{course}/exercises/{exercise['id']}/copy"
+    return call(token, "POST", path, {"text": to_typed(hear(exercise))}, status)
+
+
+def add_largest_course(admin):
+    draft = {"title": characters[0] * 100, "alphabet": dict(zip(characters, codes)),
+             "teaching_order": "".join(characters), "character_wpm": 80, "effective_wpm": 3}
+    course = "/courses/" + call(admin, "POST", "/courses", draft, 201)["id"]
+    rng = random.Random(1)
+    for number in range(20):
+        words = ["".join(rng.choices(characters[:2], k=30)) for _ in range(5000)]
+        call(admin, "PUT", f"{course}/word-lists/{number}", {"words": words})
+    call(admin, "PUT", f"{course}/word-lists/0", {"words": words + [characters[0]]}, 400)
+    call(admin, "PUT", f"{course}/word-lists/20", {"words": words}, 409)
+    assert len(call(admin, "GET", f"{course}/word-lists/19")["words"]) == 5000
+    return course
+
+
+def enrol(name, course):
+    token = call(None, "POST", "/join", login(name))["token"]
+    call(token, "POST", f"{course}/enrolment", status=201)
+    return token
+
+
+def finish_course(course):
+    """Drops one character from every exercise, which still passes each of them."""
+    token = enrol("ann", course)
+    for _ in range(198 + 77):
+        marked = practice(token, course, lambda heard: heard[:7] + heard[8:])
+        assert marked["result"]["mistakes"] == 1
+    assert practice(token, course, lambda heard: heard)["next"]["action"] == "review"
+
+
+def type_longest_copies(name, course):
+    token = enrol(name, course)
+    practice(token, course, lambda _: characters[0] * 501, 400)
+    for _ in range(21):
+        practice(token, course, lambda _: characters[199] * 500)
+
+
+server = start()
+try:
+    admin = call(None, "POST", "/login", login("elmer"))["token"]
+    course = add_largest_course(admin)
+    with ThreadPoolExecutor(4) as pool:
+        jobs = [pool.submit(finish_course, course)]
+        jobs += [pool.submit(type_longest_copies, f"typist{i}", course) for i in range(20)]
+        for job in jobs:
+            job.result()
+    report = call(admin, "GET", f"{course}/learners?limit=200")
+    assert sorted(learner["copies"] for learner in report["learners"]) == [21] * 20 + [276]
+    assert len(call(admin, "GET", f"{course}/learners/{report['learners'][9]['id']}")["recent"]) == 20
+
+    server.kill()
+    server.wait()
+    server = start()
+    assert call(admin, "GET", f"{course}/learners?limit=200") == report
+    server.terminate()
+    assert server.wait(30) == 0
+finally:
+    server.kill()
+
+for route, seconds in slowest.items():
+    print(f"{seconds * 1000:6.0f} ms at worst: {route}")
