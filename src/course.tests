@@ -47,3 +47,13 @@ test "a word list has each word once, in the alphabet's case" {
   bad: Text = each("", " ", "K M", "KR", "K".repeat(31))
   expect WordList(["KM", bad], alphabet) fails error.Error { status: 400, .. }
 }
+
+const sample_course: [u8] = embed "../samples/koch.json"
+const sample_words: [u8] = embed "../samples/words.json"
+
+test "the samples are a whole course and words for it" {
+  koch = json.decode<Draft>(sample_course).to_course()
+  expect koch.teaching_order.size == 41 and koch.alphabet.size == 41
+  words = json.parse(sample_words).at("words").decode<List<Text>>()
+  expect WordList(words, koch.alphabet).words == words
+}
