@@ -22,6 +22,7 @@ test marked {
   "PARIS", "PARS5"      => "PAR_S+"
   "KMKMMKKMKM", "KMKM"  => "KMKM______"
   "KMRKMSRKSM", "KMKSM" => "KM_____KSM"
+  "KM", "MK"            => "_M+"
   "KM", "RK"            => "+K_"
   "ПРИВЕТ", "ПРВЕТ"     => "ПР_ВЕТ"
 }

@@ -112,6 +112,7 @@ pub fn Level.allows(self, step: Step) -> Bool {
 
 pub fn Level.apply(edit self, step: Step) {
   require @allows(step)
+  claim @is_faster_than(old self) == (step is :tighten_spacing)
   claim not (@is_faster_than(old self) and @characters.size > (old @characters).size)
   claim @characters
     == if step is :add_character(new) { old @characters + [new] } else { old @characters }

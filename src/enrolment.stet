@@ -44,6 +44,11 @@ pub fn Enrolment.submit(
   claim not (@level.is_faster_than(old @level)
     and @level.characters.size > (old @level).characters.size)
 
+  // Only a copy that passed earns more speed or more characters.
+  claim if @level.is_faster_than(old @level) or @level.characters != (old @level).characters {
+    result.attempt.is_passed()
+  }
+
   // The learner is told of every character that they're introduced to, and never loses one.
   claim @level.characters
     == if result.step is :add_character(new) {
