@@ -20,3 +20,33 @@
 6. Each exercise is marked once, and a copy that was acknowledged is never lost.
 7. Only I and the instructors see my results, only I change them, and only instructors change a
    course.
+
+## Other rules
+- A lost run is an unbroken stretch of mistakes that covers two or more sent characters, at least one
+  of them missed. Each of its characters is one mistake, and guesses in it aren't confusions.
+- Wrong characters in a row, with none missed, are each a confusion.
+- Where a copy can be read in several ways, it gets the fewest mistakes, then the most correct
+  characters, then the fewest separate stretches. So two swapped characters are one extra and one
+  dropped.
+- A confusion counts toward a drill in either direction, but only once both characters have been
+  introduced. Passing a drill clears that pair's count.
+- A learner starts with the first two characters of the teaching order. An exercise has 50
+  characters, or enough whole words to reach 50, and never expires.
+- Words are sent only if at least five can be spelled with the learner's characters. Otherwise it's
+  groups.
+- Speeds are 3 to 80 wpm, and a course's are 20 and 8 unless it gives others. At 3 wpm, falling behind
+  gives `repeat` with groups of three.
+- Only a learner's last 20 copies in each course are kept, and sticking points come from those. A
+  character is weak if it was missed at least twice and over a tenth of the time, outside lost runs.
+  A confusion is listed once it has happened twice.
+- A copy of anything but the open exercise gets 409 `not_open`. A retry with the same
+  `idempotency-key` header gets the first reply.
+- An alphabet's entries are single Unicode characters with different codes, so a prosign needs a
+  stand-in such as `=`. `*` can't be one. The teaching order may leave some out.
+- A revised course's speeds apply only to those who enrol later, its teaching order to each learner's
+  next new character, and its codes at once.
+- While a course has learners, neither it nor any of its characters can be removed (409).
+- A word list is refused whole if a word has a character that's outside the alphabet.
+- The limits are 200 courses, 200 characters in an alphabet, 12 dots and dashes in a code, 100
+  characters in a title or a list's name, 20 word lists in a course, 5,000 words in a list, 30
+  characters in a word, and 500 characters in a copy.
