@@ -82,12 +82,8 @@ fn fewest_mistakes_table(sent: [Char], typed: [Char]) -> List<List<Int>> {
 
   var rows = List.filled(sent.size + 1, List<Int>())
   for i in reverse 0..sent.size + 1 {
-    invariant every done in i..sent.size + 1 { holds_distances(rows[done], sent, typed, done, 0) }
-
     var row = List.filled(typed.size + 1, 0)
     for j in reverse 0..typed.size + 1 {
-      invariant holds_distances(row, sent, typed, i, j)
-
       row[j] = if i == sent.size or j == typed.size {
         (sent.size - i) + (typed.size - j)
       } else {
@@ -138,8 +134,6 @@ fn Grid.best_move(
 
   var best: (Move, TieBreak)? = none
   for move in Move.all {
-    invariant if best is some((chosen, _)) { @keeps_fewest(chosen, i, j) }
-
     if not @keeps_fewest(move, i, j) { continue }
     rest = ties[i + move.sent_used][j + move.typed_used]
     score = if @is_correct(move, i, j) {

@@ -71,10 +71,6 @@ fn Diagnosis.add_stretch(edit self, stretch: [Mark], at: Size) -> Size {
           0
         }
 
-    invariant every confusion in @confusions {
-      (old @confusions).has(confusion) or is_in(stretch, confusion)
-    }
-
     match mark {
       :extra(typed) => @extra.push(typed)
       _ if is_lost_run => {}

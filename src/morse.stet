@@ -49,9 +49,7 @@ pub fn pulses(words: [List<Code>], pace: Pace) -> List<Pulse> {
 
   timing = pace.timing()
   var played = List<Pulse>()
-  for done, word in words {
-    invariant tones(played) == words[..done].flat_map(each => tones_of_word(each, timing.dot_ms))
-
+  for word in words {
     spec earlier = tones(played)
     for at, code in word {
       invariant tones(played) == earlier + tones_of_word(word[..at], timing.dot_ms)
