@@ -8,12 +8,16 @@
 - **What is "speed"?** Characters always sound at one speed, and only the gaps between them change
   (Farnsworth spacing). So tightening the spacing is the rise in speed that never comes together
   with a new character.
+- **How is a wrong code corrected once a learner has met it?** It can't be while they're enrolled,
+  since they'd hear a sound that was never introduced. The instructor makes a new course, or they
+  leave this one first. The other way would be a step that introduces the character again.
 - **Is a space a character?** No. Spaces in a copy are ignored, or a dropped one-letter word would
   be two mistakes.
 
 ## Rules that always hold
 1. If I drop one character, that's one mistake, and the rest of my line is still right.
-2. I'm never sent a character that I haven't been introduced to.
+2. I'm never sent a character that I haven't been introduced to, and each one keeps the sound that
+   it was introduced with.
 3. I never get more speed and more characters in the same step.
 4. A dash lasts exactly three dots, at every speed.
 5. What I lost by falling behind is never held against me as a confusion.
@@ -44,7 +48,8 @@
 - An alphabet's entries are single Unicode characters with different codes, so a prosign needs a
   stand-in such as `=`. `*` can't be one. The teaching order may leave some out.
 - A revised course's speeds apply only to those who enrol later, its teaching order to each learner's
-  next new character, and its codes at once.
+  next new character, and its codes at once. A revision that changes the code of a character that
+  any of its present learners has been introduced to is refused (409).
 - While a course has learners, neither it nor any of its characters can be removed (409).
 - A word list is refused whole if a word has a character that's outside the alphabet.
 - The limits are 200 courses, 200 characters in an alphabet, 12 dots and dashes in a code, 100

@@ -58,7 +58,8 @@ fn create(instructor: Staff<Text>, request: Request, draft: Draft) -> Response {
   })
 }
 
-// Here and in `delete`, `State.rules` answers 409 if a course with learners would lose a character.
+// Here and in `delete`, `State.rules` answers 409 if a course with learners would lose a character,
+// or the code of one that they've met would change.
 fn revise(instructor: Staff<Text>, request: Request, course_id: Str, draft: Draft) -> Response {
   revised = draft.to_course()
   database.write(request, instructor, (state, _) => {

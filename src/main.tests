@@ -281,6 +281,54 @@ test "revising a course changes what comes next, and not what a learner has" {
   })
 }
 
+// The small course, with two of its codes swapped.
+fn with_swapped(code: Str, other: Str) -> Text {
+  (first, second) = ("\"{code}\"", "\"{other}\"")
+  small_course.replace(first, "?").replace(second, first).replace("?", second)
+}
+
+test "a code can be revised until a learner has met its character" {
+  with_server(() => {
+    (path, elmer) = (add_course(small_course), log_in("elmer"))
+    ann = enrolled("ann", path)
+    first = ann.get("{path}/exercise")
+    for other in ["...", "--", "-..-"] {
+      expect elmer.put(path, with_swapped("-.-", other)).status() == 409
+      expect ann.get("{path}/exercise").body == first.body
+    }
+
+    expect elmer.put(path, with_swapped("...", "....")).status() == 200
+    for _ in 0..2 { _ = copy_well(ann, path) }
+    third = ann.get("{path}/exercise")
+    expect third.text_at("focus.0.character") == "S" and third.text_at("focus.0.code") == "...."
+    expect elmer.put(path, small_course).status() == 409
+
+    expect ann.delete("{path}/enrolment").status() == 204
+    expect elmer.put(path, with_swapped("-.-", "...")).status() == 200
+  })
+}
+
+test "a code is never revised from under someone who is meeting it" {
+  with_server(() => {
+    (path, elmer) = (add_course(small_course), log_in("elmer"))
+    ann = enrolled("ann", path)
+    _ = copy_well(ann, path)
+    issued = ann.get("{path}/exercise")
+    (met, status) = simulate(only: [], () => {
+      tasks.all(
+        () => {
+          expect send_copy(ann, path, issued, hear(issued)).text_at("next.characters") == "S"
+          ann.get("{path}/exercise").text_at("focus.0.code")
+        },
+        () => elmer.put(path, with_swapped("...", "....")).status(),
+      )
+    })
+
+    expect (met == "..." and status == 409) or (met == "...." and status == 200)
+    expect ann.get("{path}/exercise").text_at("focus.0.code") == met
+  })
+}
+
 test "a course is never deleted from under someone who is enrolling" {
   with_server(() => {
     (path, elmer, ann) = (add_course(small_course), log_in("elmer"), sign_up("ann"))

@@ -37,6 +37,21 @@ pub fn State.vocabulary(self, course_id: Str) -> List<Text> {
   @word_lists.all().under(course_id).values().flat_map(list => list.words)
 }
 
+// The characters that any of a course's learners has been introduced to.
+fn State.introduced_in(self, course_id: Str) -> Set<Char> {
+  var introduced = Set<Char>()
+  for row in @enrolments.all_with_key(it => it.course, course_id) {
+    introduced.extend(opened(row.value()).level.characters)
+  }
+
+  introduced
+}
+
+// Only the rules may call this, as main.stet claims.
+fn opened(stored: Private<Enrolment>) -> read Enrolment {
+  stored.read(private_rows.read_as(stored.owner)) else panic("a row can be read as its owner")
+}
+
 // Deletes a removed member's results. The library calls it as that member.
 pub fn State.remove_member(edit self, edit tx: Tx, _member_id: Str) {
   // A new table won't compile until it's listed here.
@@ -67,6 +82,19 @@ pub State is saved_state.Stored {
       "a course with learners keeps its characters",
       keeps_characters,
       message: "While a course has learners, neither it nor any of its characters can be removed.",
+    )
+
+    // Otherwise a learner would hear a sound that they were never introduced to.
+    keeps_codes = courses.all_changes(before.courses, (course_id, old_course, new_course) => {
+      was = old_course else return true
+      now = new_course else return true
+      after.introduced_in(course_id).all(it => now.alphabet.get(it) == was.alphabet.get(it))
+    })
+
+    tx.guard_rule(
+      "a character that a learner has met keeps its code",
+      keeps_codes,
+      message: "A character's code can't be changed once a learner has been introduced to it.",
     )
 
     only_own = enrolments.all_changes(before.enrolments, ((learner_id, _), _, stored) => {

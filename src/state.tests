@@ -62,6 +62,19 @@ test "a course with learners keeps its characters" {
   expect not is_allowed(instructor_role, state => state.courses.remove("koch"))
 }
 
+fn recoded(character: Char) -> Course {
+  var revised = sample_course()
+  revised.alphabet[character] = "-..-"
+  revised
+}
+
+test "a character that a learner has met keeps its code" {
+  met: Char = each('K', 'M')
+  expect not is_allowed(instructor_role, state => state.courses.put("koch", recoded(met)))
+  expect is_allowed(instructor_role, state => state.courses.put("unused", recoded(met)))
+  expect is_allowed(instructor_role, state => state.courses.put("koch", recoded('S')))
+}
+
 test "only its learner changes an enrolment" {
   expect is_allowed(0, state => state.enrolments.remove(("ann", "koch")))
   expect not is_allowed(admin_role, state => state.enrolments.remove(("bo", "koch")))
