@@ -68,7 +68,8 @@ pub State is saved_state.Stored {
 
     by_instructor = courses.all_changes(before.courses, (_, _, _) => tx.role >= instructor_role)
       and word_lists.all_changes(before.word_lists, (_, _, _) => tx.role >= instructor_role)
-    tx.guard_rule("only an instructor changes a course", by_instructor)
+    kept_by_instructor = tx.keeps_rule("only an instructor changes a course", by_instructor)
+    proved require kept_by_instructor
 
     // Otherwise a learner's exercise could have a character that has no sound.
     keeps_characters = courses.all_changes(before.courses, (course_id, old_course, new_course) => {
@@ -101,7 +102,8 @@ pub State is saved_state.Stored {
       learner_id == tx.user_id and (stored is none or stored?.owner == learner_id)
     })
 
-    tx.guard_rule("only its learner changes an enrolment", only_own)
+    kept_only_own = tx.keeps_rule("only its learner changes an enrolment", only_own)
+    proved require kept_only_own
 
     one_at_a_time = enrolments.all_changes(before.enrolments, (_, old_row, new_row) => {
       if old_row is some(was)
