@@ -58,12 +58,15 @@ fn create(instructor: Staff<Text>, request: Request, draft: Draft) -> Response {
   })
 }
 
-// Here and in `delete`, `State.rules` answers 409 if a course with learners would lose a character,
-// or the code of one that they've met would change.
+// `State.rules` also answers 409, if a course with learners would lose any character at all.
 fn revise(instructor: Staff<Text>, request: Request, course_id: Str, draft: Draft) -> Response {
   revised = draft.to_course()
   database.write(request, instructor, (state, _) => {
     if not state.courses.has(course_id) { fail error.not_found() }
+    if not state.keeps_met_codes(course_id, revised.alphabet) {
+      fail error.conflict("A character that a learner has met has to keep its code.")
+    }
+
     state.courses.put(course_id, revised)
     http.json_of(200, view(course_id, revised))
   })
@@ -72,6 +75,10 @@ fn revise(instructor: Staff<Text>, request: Request, course_id: Str, draft: Draf
 fn delete(instructor: Staff<Text>, request: Request, course_id: Str) -> Response {
   database.write(request, instructor, (state, _) => {
     if not state.courses.has(course_id) { fail error.not_found() }
+    if state.has_learners(course_id) {
+      fail error.conflict("While a course has learners, it can't be removed.")
+    }
+
     state.courses.remove(course_id)
     _ = state.word_lists.remove_range(:under(course_id))
     http.empty(204)

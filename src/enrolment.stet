@@ -57,6 +57,8 @@ pub fn Enrolment.submit(
       (old @level).characters
     }
 
+  claim if result.step is :add_character(new) { taught.alphabet.has(new) }
+
   copied = attempt.mark(@exercise, @level.pace, typed, now)
   @recent.push(copied)
   if @recent.size > copies_kept { @recent.remove(0) }

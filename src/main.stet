@@ -23,8 +23,12 @@ claim never uses private_rows.read_as except [
   access.reader_for,
   access.writer_for,
   access.read_as_instructor,
+  state.State.keeps_met_codes,
   state.State.rules,
 ]
+
+// Its answer says which characters somebody has reached, so only an instructor's route may ask.
+claim never uses state.State.keeps_met_codes except [courses.revise, state.State.rules]
 
 fn add_routes(edit router: http.Router<Text>) {
   accounts.add_routes(edit router)

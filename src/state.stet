@@ -2,8 +2,9 @@
 import server/private_rows { Private }
 import server/saved_state { Tx }
 import server/store
-import ./course { Course, WordList }
+import ./course { Alphabet, Course, WordList }
 import ./enrolment { Enrolment }
+import ./morse
 
 // A higher role includes the lower ones.
 pub const instructor_role = 1
@@ -37,19 +38,54 @@ pub fn State.vocabulary(self, course_id: Str) -> List<Text> {
   @word_lists.all().under(course_id).values().flat_map(list => list.words)
 }
 
+pub fn State.has_learners(self, course_id: Str) -> Bool {
+  claim every learner_id: Text { result or @enrolments.row((learner_id, course_id)) is none }
+
+  @enrolments.count_by(it => it.course, course_id) > 0
+}
+
+// Whether all that the course's learners have met would sound the same in this alphabet.
+pub fn State.keeps_met_codes(self, course_id: Str, alphabet: Alphabet) -> Bool {
+  claim every learner_id: Text, character: Char {
+    if result and @has_met(learner_id, course_id, character) {
+      alphabet.get(character) == @code_of(course_id, character)
+    }
+  }
+
+  taught = @courses.get(course_id)
+  @introduced_in(course_id).all(it => alphabet.get(it) == taught?.alphabet.get(it))
+}
+
 // The characters that any of a course's learners has been introduced to.
 fn State.introduced_in(self, course_id: Str) -> Set<Char> {
+  claim every learner_id: Text, character: Char {
+    if @has_met(learner_id, course_id, character) { result.has(character) }
+  }
+
+  keys = @enrolments.all_with_key(it => it.course, course_id).keys()
   var introduced = Set<Char>()
-  for row in @enrolments.all_with_key(it => it.course, course_id) {
-    introduced.extend(opened(row.value()).level.characters)
+  for done, key in keys {
+    invariant every i in 0..done {
+      every character: Char {
+        if @has_met(keys[i].0, keys[i].1, character) { introduced.has(character) }
+      }
+    }
+
+    stored = @enrolments.get(key) else panic("an index lists only rows that exist")
+    enrolled = opened(stored) else panic("a row can be read as its owner")
+    introduced.extend(enrolled.level.characters)
+  }
+
+  prove every learner_id: Text {
+    if @enrolments.row((learner_id, course_id)) is not none { keys.has((learner_id, course_id)) }
   }
 
   introduced
 }
 
-// Only the rules may call this, as main.stet claims.
-fn opened(stored: Private<Enrolment>) -> read Enrolment {
-  stored.read(private_rows.read_as(stored.owner)) else panic("a row can be read as its owner")
+// main.stet lists the functions that may reach this.
+fn opened(stored: Private<Enrolment>) -> read Enrolment? {
+  stored.read(private_rows.read_as(stored.owner))
 }
 
 // Deletes a removed member's results. The library calls it as that member.
@@ -86,17 +122,18 @@ pub State is saved_state.Stored {
     )
 
     // Otherwise a learner would hear a sound that they were never introduced to.
-    keeps_codes = courses.all_changes(before.courses, (course_id, old_course, new_course) => {
-      was = old_course else return true
+    keeps_codes = courses.all_changes(before.courses, (course_id, _, new_course) => {
       now = new_course else return true
-      after.introduced_in(course_id).all(it => now.alphabet.get(it) == was.alphabet.get(it))
+      before.keeps_met_codes(course_id, now.alphabet)
     })
 
-    tx.guard_rule(
-      "a character that a learner has met keeps its code",
-      keeps_codes,
-      message: "A character's code can't be changed once a learner has been introduced to it.",
-    )
+    tx.guard_rule("a character that a learner has met keeps its code", keeps_codes)
+
+    // Whichever route makes the change, all that a learner has met has a sound, and keeps it.
+    if not tx.skips_proof {
+      proved require after.sounds_as_in(before)
+      proved require if before.is_playable() { after.is_playable() }
+    }
 
     only_own = enrolments.all_changes(before.enrolments, ((learner_id, _), _, stored) => {
       learner_id == tx.user_id and (stored is none or stored?.owner == learner_id)
@@ -108,8 +145,8 @@ pub State is saved_state.Stored {
     one_at_a_time = enrolments.all_changes(before.enrolments, (_, old_row, new_row) => {
       if old_row is some(was)
           and new_row is some(now)
-          and was.read(private_rows.read_as(was.owner)) is some(earlier)
-          and now.read(private_rows.read_as(now.owner)) is some(later) {
+          and opened(was) is some(earlier)
+          and opened(now) is some(later) {
         later.level.characters.size <= earlier.level.characters.size
           or not later.level.is_faster_than(earlier.level)
       } else {
@@ -137,3 +174,30 @@ pub State is saved_state.Stored {
     )
   }
 }
+
+spec fn State.has_met(self, learner_id: Text, course_id: Text, character: Char) -> Bool {
+  @enrolments.row((learner_id, course_id)) is some(stored)
+    and opened(stored) is some(enrolled)
+    and enrolled.level.characters.has(character)
+}
+
+spec fn State.code_of(self, course_id: Text, character: Char) -> morse.Code? {
+  (try @courses.row(course_id)).alphabet.get(character)
+}
+
+spec fn State.is_playable(self) -> Bool {
+  every learner_id: Text, course_id: Text, character: Char {
+    if @has_met(learner_id, course_id, character) { @code_of(course_id, character) is not none }
+  }
+}
+
+spec fn State.sounds_as_in(self, earlier: State) -> Bool {
+  every learner_id: Text, course_id: Text, character: Char {
+    if @has_met(learner_id, course_id, character)
+        and earlier.code_of(course_id, character) is not none {
+      @code_of(course_id, character) == earlier.code_of(course_id, character)
+    }
+  }
+}
+
+pub proof fn new_state_is_playable() { claim State {}.is_playable() }
