@@ -44,6 +44,8 @@ pub fn text_of(characters: [Char]) -> Text {
 
 // Fails with 400, naming the field, unless the draft is a course that can be taught.
 pub fn Draft.to_course(self) -> Course {
+  claim if succeeds { has_distinct_codes(result.alphabet) }
+
   alphabet = read_alphabet(@alphabet)
   teaching_order = characters_in(@teaching_order)
   if teaching_order.size < first_lesson_size {
@@ -64,9 +66,13 @@ pub fn Draft.to_course(self) -> Course {
 }
 
 fn read_alphabet(written: Map<Text, Code>) -> Alphabet {
+  claim if succeeds { has_distinct_codes(result) }
+
   if written.size > max_alphabet_size { fail invalid("alphabet", "has over 200 characters") }
   var alphabet = Map<Char, Code>()
   for key, code in written {
+    invariant has_distinct_codes(alphabet)
+
     field = "alphabet.{key}"
     [character] = characters_in(key) else fail invalid(field, "must be one character")
     if character == placeholder {
@@ -83,6 +89,13 @@ fn read_alphabet(written: Map<Text, Code>) -> Alphabet {
   }
 
   alphabet
+}
+
+// Otherwise a character that a learner has met could sound like one that they haven't.
+pub spec fn has_distinct_codes(alphabet: Alphabet) -> Bool {
+  every a: Char, b: Char {
+    if a != b and alphabet.has(a) { alphabet.get(a) != alphabet.get(b) }
+  }
 }
 
 pub type ListName = Text where 1 <= it.char_count() <= 100

@@ -47,12 +47,21 @@ fn rounded(dividend: Int, divisor: Int) -> Int { (dividend + divisor / 2) / divi
 pub fn pulses(words: [List<Code>], pace: Pace) -> List<Pulse> {
   claim tones(result) == words.flat_map(word => tones_of_word(word, pace.timing().dot_ms))
 
+  // The silences never split a character or join two, which would make one that wasn't sent.
+  claim heard(result, pace.timing()) == written(words)
+
   timing = pace.timing()
   var played = List<Pulse>()
-  for word in words {
+  for done, word in words {
+    invariant heard(played, timing) == written(words[..done])
+
     spec earlier = tones(played)
+    spec heard_earlier = heard(played, timing)
     for at, code in word {
       invariant tones(played) == earlier + tones_of_word(word[..at], timing.dot_ms)
+      invariant heard(played, timing)
+        == heard_earlier
+          + if at == word.size { written_word(word) } else { written_codes(word[..at]) }
 
       gap_ms = if at == word.size - 1 { timing.word_gap_ms } else { timing.character_gap_ms }
       played.append(character_pulses(code, timing, gap_ms))
@@ -67,8 +76,17 @@ fn character_pulses(code: Code, timing: Timing, gap_ms: Int) -> List<Pulse> {
     tones(result) == tones_of_code(code, timing.dot_ms)
   }
 
+  claim if timing.dash_ms == 3 * timing.dot_ms and timing.dot_ms > 0 {
+    heard(result, timing) == code.bytes + heard_silence(gap_ms, timing)
+  }
+
   var played = List<Pulse>()
   for at, element in code.bytes {
+    invariant if timing.dash_ms == 3 * timing.dot_ms and timing.dot_ms > 0 {
+      heard(played, timing)
+        == code.bytes[..at] + if at == code.size { heard_silence(gap_ms, timing) } else { [] }
+    }
+
     played.push(Pulse {
       tone_ms: if element == '.' { timing.dot_ms } else { timing.dash_ms },
       silence_ms: if at == code.size - 1 { gap_ms } else { timing.dot_ms },
@@ -88,3 +106,29 @@ spec fn tones_of_word(word: [Code], dot_ms: Int) -> [Int] {
 spec fn tones_of_code(code: Code, dot_ms: Int) -> [Int] {
   code.bytes.map(element => if element == '-' { 3 * dot_ms } else { dot_ms })
 }
+
+// What a listener writes down from the durations alone, such as "-.- -- /" for the word KM.
+pub spec fn heard(played: [Pulse], timing: Timing) -> [u8] {
+  played.flat_map(
+    pulse => [heard_tone(pulse.tone_ms, timing)] + heard_silence(pulse.silence_ms, timing)
+  )
+}
+
+spec fn heard_tone(ms: Int, timing: Timing) -> u8 {
+  if ms == timing.dot_ms { '.' } else if ms == 3 * timing.dot_ms { '-' } else { '?' }
+}
+
+spec fn heard_silence(ms: Int, timing: Timing) -> [u8] {
+  if ms == timing.dot_ms { return [] }
+  if ms == timing.character_gap_ms { return [' '] }
+  if ms == timing.word_gap_ms { [' ', '/'] } else { ['?'] }
+}
+
+// The words as that listener should have them.
+pub spec fn written(words: [List<Code>]) -> [u8] { words.flat_map(word => written_word(word)) }
+
+spec fn written_word(word: [Code]) -> [u8] {
+  if word.size == 0 { [] } else { written_codes(word) + ['/'] }
+}
+
+spec fn written_codes(codes: [Code]) -> [u8] { codes.flat_map(code => code.bytes + [' ']) }

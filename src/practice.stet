@@ -35,6 +35,8 @@ data ExerciseView is Json {
 }
 
 fn exercise_view(enrolled: Enrolment, taught: Course) -> ExerciseView {
+  claim result.plays(enrolled, taught)
+
   pace = enrolled.level.pace
   focus = enrolled.exercise.focus.map(character => {
     code = code_of(taught, character)
@@ -52,6 +54,27 @@ fn exercise_view(enrolled: Enrolment, taught: Course) -> ExerciseView {
     focus,
     signal: morse.pulses(words, pace),
   }
+}
+
+// The learner hears their open exercise at their own pace, in codes that they've been introduced
+// to.
+spec fn ExerciseView.plays(self, enrolled: Enrolment, taught: Course) -> Bool {
+  sent = enrolled.exercise
+  @timing == enrolled.level.pace.timing()
+    and sent.uses_only(enrolled.level.characters)
+    and morse.heard(@signal, @timing)
+      == morse.written(sent.words.map(word => word.map(it => sound_of(taught, it))))
+    and @focus.size == sent.focus.size
+    and every i, sample in @focus {
+      sample.character == "{sent.focus[i]}"
+        and sample.code == sound_of(taught, sent.focus[i])
+        and morse.heard(sample.signal, @timing) == morse.written([[sample.code]])
+    }
+}
+
+// `State.is_playable` says that the code is there.
+spec fn sound_of(taught: Course, character: Char) -> Code {
+  taught.alphabet.get(character) else "."
 }
 
 fn code_of(taught: Course, character: Char) -> Code {
