@@ -23,6 +23,10 @@ pub type Enrolment {
 pub Enrolment is store.Row, Equal
 
 pub fn Enrolment.new(taught: Course, exercise_id: Str, edit rng: Rng) -> Enrolment {
+  // A learner is introduced to a character by hearing it alone, as part of an exercise's focus.
+  claim result.level.characters == taught.teaching_order[..2]
+  claim result.exercise.focus == result.level.characters
+
   level = coach.first_level(taught)
   first = exercise.of_groups(:groups, level.characters, level.characters, edit rng)
   Enrolment { level, exercise_id, exercise: first }
@@ -57,7 +61,10 @@ pub fn Enrolment.submit(
       (old @level).characters
     }
 
-  claim if result.step is :add_character(new) { taught.alphabet.has(new) }
+  // A new character is played by itself before it's first sent.
+  claim if result.step is :add_character(new) {
+    taught.alphabet.has(new) and @exercise.focus == [new]
+  }
 
   copied = attempt.mark(@exercise, @level.pace, typed, now)
   @recent.push(copied)
@@ -81,6 +88,7 @@ fn next_exercise(
   require not known.is_empty() and not recent.is_empty()
   proved require if step is :drill(pair) { known.has(pair.first) and known.has(pair.second) }
   claim result.uses_only(known)
+  claim if step is :add_character(_) { result.focus == [known[known.size - 1]] }
 
   if step is :drill(pair) {
     return exercise.of_groups(:drill, known, pair.characters(), edit rng)

@@ -185,9 +185,14 @@ spec fn State.code_of(self, course_id: Text, character: Char) -> morse.Code? {
   (try @courses.row(course_id)).alphabet.get(character)
 }
 
+// Each character that a learner has met has a code, and no other character shares it.
 spec fn State.is_playable(self) -> Bool {
-  every learner_id: Text, course_id: Text, character: Char {
+  has_codes = every learner_id: Text, course_id: Text, character: Char {
     if @has_met(learner_id, course_id, character) { @code_of(course_id, character) is not none }
+  }
+
+  has_codes and every course_id: Text {
+    if @courses.row(course_id) is some(taught) { course.has_distinct_codes(taught.alphabet) }
   }
 }
 
