@@ -8,7 +8,8 @@ import ./course
 pub data Attempt { at: Moment, pace: Pace, exercise: Exercise, marks: List<Mark> }
 
 pub fn mark(sent: Exercise, pace: Pace, typed: Str, now: Moment) -> Attempt {
-  marks = alignment.align(sent.characters(), course.characters_in(typed))
+  line = sent.characters()
+  marks = alignment.align(line, course.characters_in_copy(typed, line))
   Attempt { at: now, pace, exercise: sent, marks }
 }
 

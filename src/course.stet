@@ -32,8 +32,25 @@ pub data Draft is Json {
 }
 
 // Returns the characters that a text stands for. Morse has no case, and spaces aren't characters.
-pub fn characters_in(text: Str) -> List<Char> {
-  unicode.nfc(text).char_list().filter(c => not c.is_space()).map(c => unicode.upper_char(c))
+pub fn characters_in(text: Str) -> List<Char> { without_case_or_spaces(unicode.nfc(text)) }
+
+// The same for a copy, except that a character that was sent is never joined to the one before it.
+// An alphabet may have an accent as a character of its own.
+pub fn characters_in_copy(typed: Str, sent: [Char]) -> List<Char> {
+  plain = without_case_or_spaces(typed)
+  if plain.all(c => sent.has(c)) { return plain }
+
+  var spaced = ""
+  for c in typed.chars {
+    if sent.has(c) { spaced.push(' ') }
+    spaced.push_char(c)
+  }
+
+  characters_in(spaced)
+}
+
+fn without_case_or_spaces(text: Str) -> List<Char> {
+  text.char_list().filter(c => not c.is_space()).map(c => unicode.upper_char(c))
 }
 
 pub fn text_of(characters: [Char]) -> Text {

@@ -12,6 +12,16 @@ test "case, spaces and the way that an accent is encoded make no difference" {
   expect characters_in(" k\tм\n e\u{301}\u{a0}5\u{3000}") == ['K', 'М', 'É', '5']
 }
 
+test "whatever character an alphabet ends up with, typing it gives that character" {
+  for number in 0..0x110000 {
+    written = Char.of(u32(number)) else continue
+    if not unicode.is_printable(written) { continue }
+    if characters_in("{written}") is [kept] and kept != written {
+      expect characters_in("{kept}") == [kept]
+    }
+  }
+}
+
 test "a course is taught in the order given, which may leave characters out" {
   course = draft([("k", "-.-"), ("M", "--"), ("R", ".-.")], "m K").to_course()
   expect course.teaching_order == ['M', 'K'] and course.alphabet.get('K') == "-.-"
