@@ -165,12 +165,12 @@ fn Grid.is_correct(self, move: Move, i: Size, j: Size) -> Bool {
 pub spec fn mistakes_in(marks: [Mark]) -> Int { marks.count(mark => mark is not :correct(_)) }
 
 // The marks read back as both lines: none of either is left out, made up or moved.
-spec fn accounts_for(marks: [Mark], sent: [Char], typed: [Char]) -> Bool {
+pub spec fn accounts_for(marks: [Mark], sent: [Char], typed: [Char]) -> Bool {
   marks.filter_map(mark => mark.sent()) == sent and marks.filter_map(mark => mark.typed()) == typed
 }
 
 // The edit distance between sent[i..] and typed[j..].
-spec fn distance(sent: [Char], typed: [Char], i: Int, j: Int) -> Int {
+pub spec fn distance(sent: [Char], typed: [Char], i: Int, j: Int) -> Int {
   decreases (sent.size - i) + (typed.size - j)
   require 0 <= i <= sent.size and 0 <= j <= typed.size
   claim 0 <= result <= (sent.size - i) + (typed.size - j)
@@ -205,8 +205,21 @@ proof fn omissions_cost_one_each(sent: [Char], typed: [Char], i: Int, j: Int) {
   }
 }
 
+pub proof fn omissions_add_nothing(sent: [Char], typed: [Char], i: Int, j: Int) {
+  decreases sent.size - i
+  require 0 <= i <= sent.size and 0 <= j <= typed.size
+  claim if only_omits(sent, typed, i, j) {
+    every k in j..typed.size { sent.has(typed[k]) }
+  }
+
+  if i < sent.size and j < typed.size {
+    omissions_add_nothing(sent, typed, i + 1, j + 1)
+    omissions_add_nothing(sent, typed, i + 1, j)
+  }
+}
+
 // Leaving out the one character at `gap` is such an omission.
-proof fn one_drop_only_omits(sent: [Char], typed: [Char], gap: Int, j: Int) {
+pub proof fn one_drop_only_omits(sent: [Char], typed: [Char], gap: Int, j: Int) {
   decreases typed.size - j
   require 0 <= gap < sent.size and typed == sent[..gap] + sent[gap + 1..] and 0 <= j <= typed.size
   claim if j <= gap { only_omits(sent, typed, j, j) }

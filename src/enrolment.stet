@@ -48,6 +48,9 @@ pub fn Enrolment.submit(
   claim not (@level.is_faster_than(old @level)
     and @level.characters.size > (old @level).characters.size)
 
+  // It's the open exercise that the text is marked against.
+  claim result.attempt.exercise == old @exercise and result.attempt.is_marking_of(typed)
+
   // Only a copy that passed earns more speed or more characters.
   claim if @level.is_faster_than(old @level) or @level.characters != (old @level).characters {
     result.attempt.is_passed()

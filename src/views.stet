@@ -9,6 +9,8 @@ import ./course { text_of }
 pub data MarkView is Json { mark: Text, sent: Text?, typed: Text? }
 
 pub fn of_mark(mark: Mark) -> MarkView {
+  claim (result.mark == "correct") == (mark is :correct(_))
+
   name: Text = match mark {
     :correct(_) => "correct"
     :wrong(_, typed) => if typed == course.placeholder { "dropped" } else { "wrong" }
@@ -42,6 +44,10 @@ pub data AttemptView is Json {
 }
 
 pub fn of_attempt(copied: Attempt) -> AttemptView {
+  claim result.mistakes == alignment.mistakes_in(copied.marks)
+  claim result.length == copied.marks.filter_map(mark => mark.sent()).size
+  claim result.passed == (10 * result.mistakes <= result.length)
+
   found = copied.diagnosis()
   AttemptView {
     at: copied.at,
