@@ -18,7 +18,12 @@ pub fn mark(sent: Exercise, pace: Pace, typed: Str, now: Moment) -> Attempt {
   Attempt { at: now, pace, exercise: sent, marks }
 }
 
-pub fn Attempt.diagnosis(self) -> Diagnosis { diagnosis.diagnose(@marks) }
+pub fn Attempt.diagnosis(self) -> Diagnosis {
+  claim result.confusions == diagnosis.confusions_of(@marks)
+  claim result.dropped == diagnosis.single_misses_of(@marks)
+
+  diagnosis.diagnose(@marks)
+}
 
 pub fn Attempt.length(self) -> Size {
   claim result == @marks.filter_map(each => each.sent()).size

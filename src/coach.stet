@@ -2,6 +2,7 @@
 import ./attempt { Attempt }
 import ./course { Course, first_lesson_size }
 import ./morse { Pace, slowest_wpm }
+import ./diagnosis
 
 // A pair is drilled once it has been confused this often, in this many of the latest copies.
 const confusions_to_drill = 3
@@ -45,6 +46,9 @@ pub fn next_step(level: Level, teaching_order: [Char], recent: [Attempt]) -> Ste
     level.characters.has(pair.first) and level.characters.has(pair.second)
   }
 
+  // Nothing in a lost run counts toward a drill, and falling behind only ever slows things down.
+  claim if result is :drill(pair) { times_confused(recent.last_items(5), pair) >= 3 }
+  claim if recent[recent.size - 1].fell_behind() { result is :widen_spacing | :repeat }
   claim level.allows(result)
 
   latest = recent[recent.size - 1]
@@ -76,6 +80,8 @@ fn pair_to_drill(level: Level, recent: [Attempt]) -> Pair? {
     level.characters.has(pair.first) and level.characters.has(pair.second)
   }
 
+  claim if result is some(pair) { times_confused(recent.last_items(5), pair) >= 3 }
+
   due = open_confusions(recent).entry_list().filter(entry => {
     entry.value >= confusions_to_drill
       and level.characters.has(entry.key.first)
@@ -87,9 +93,22 @@ fn pair_to_drill(level: Level, recent: [Attempt]) -> Pair? {
 
 // Counts each pair's recent confusions, since the learner last passed a drill of it.
 fn open_confusions(recent: [Attempt]) -> Map<Pair, Int> {
+  claim every pair, times in result { times <= times_confused(recent.last_items(5), pair) }
+
+  latest = recent.last_items(copies_to_look_back)
   var counts = Map<Pair, Int>()
-  for copied in recent.last_items(copies_to_look_back) {
-    for confusion in copied.diagnosis().confusions {
+  for done, copied in latest {
+    invariant every pair: Pair {
+      (counts.get(pair) else 0) <= times_confused(latest[..done], pair)
+    }
+
+    confusions = copied.diagnosis().confusions
+    for at, confusion in confusions {
+      invariant every pair: Pair {
+        (counts.get(pair) else 0)
+          <= times_confused(latest[..done], pair) + confusions[..at].count(it => pair.covers(it))
+      }
+
       (sent, typed) = (confusion.sent, confusion.typed)
       counts.increment(Pair { first: min(sent, typed), second: max(sent, typed) })
     }
@@ -100,6 +119,15 @@ fn open_confusions(recent: [Attempt]) -> Map<Pair, Int> {
   }
 
   counts
+}
+
+spec fn times_confused(copies: [Attempt], pair: Pair) -> Int {
+  copies.sum(copied => diagnosis.confusions_of(copied.marks).count(it => pair.covers(it)))
+}
+
+spec fn Pair.covers(self, confusion: diagnosis.Confusion) -> Bool {
+  (confusion.sent == @first and confusion.typed == @second)
+    or (confusion.sent == @second and confusion.typed == @first)
 }
 
 pub fn Level.allows(self, step: Step) -> Bool {

@@ -141,6 +141,15 @@ spec fn Diagnosis.sorts(self, stretches: [[Mark]]) -> Bool {
     and @dropped == stretches.flat_map(stretch => dropped_in(stretch))
 }
 
+// All that may be held against a character: the mistakes outside lost runs.
+pub spec fn confusions_of(marks: [Mark]) -> [Confusion] {
+  stretches_in(marks).flat_map(stretch => confused_in(stretch))
+}
+
+pub spec fn single_misses_of(marks: [Mark]) -> [Char] {
+  stretches_in(marks).flat_map(stretch => dropped_in(stretch))
+}
+
 spec fn is_lost(stretch: [Mark]) -> Bool {
   stretch.count(mark => mark is not :extra(_)) >= 2
     and stretch.any(mark => as_missed(mark) is not none)

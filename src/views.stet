@@ -4,6 +4,7 @@ import ./alignment { Mark }
 import ./attempt { Attempt }
 import ./coach { Step }
 import ./course { text_of }
+import ./diagnosis
 
 // A dropped character has no `typed`, and an extra one has no `sent`.
 pub data MarkView is Json { mark: Text, sent: Text?, typed: Text? }
@@ -46,6 +47,7 @@ pub data AttemptView is Json {
 pub fn of_attempt(copied: Attempt) -> AttemptView {
   claim result.mistakes == alignment.mistakes_in(copied.marks)
   claim result.length == copied.marks.filter_map(mark => mark.sent()).size
+  claim result.confusions.size == diagnosis.confusions_of(copied.marks).size
   claim result.passed == (10 * result.mistakes <= result.length)
 
   found = copied.diagnosis()
