@@ -74,3 +74,59 @@ pub proof fn one_drop_spoils_nothing_else(copied: Attempt, typed: Str, line: [Ch
 
   alignment.one_drop_only_omits(line, as_typed(typed), gap, 0)
 }
+
+// Whether typed[j..] is sent[i..] with some characters left out, and `*` in place of some others.
+spec fn only_misses(sent: [Char], typed: [Char], i: Int, j: Int) -> Bool {
+  decreases sent.size - i
+  require 0 <= i <= sent.size and 0 <= j <= typed.size
+
+  if j == typed.size { return true }
+  if i == sent.size { return false }
+  ((typed[j] == sent[i] or typed[j] == '*') and only_misses(sent, typed, i + 1, j + 1))
+    or only_misses(sent, typed, i + 1, j)
+}
+
+proof fn misses_cost_one_each(sent: [Char], typed: [Char], i: Int, j: Int) {
+  decreases sent.size - i
+  require 0 <= i <= sent.size and 0 <= j <= typed.size
+  claim if only_misses(sent, typed, i, j) {
+    alignment.distance(sent, typed, i, j) <= sent.size - i - typed[j..].count(c => c != '*')
+  }
+
+  if i < sent.size and j < typed.size {
+    misses_cost_one_each(sent, typed, i + 1, j + 1)
+    misses_cost_one_each(sent, typed, i + 1, j)
+  }
+}
+
+// However much a learner loses, they have no confusions unless they guess.
+pub proof fn misses_are_never_confusions(
+  copied: Attempt,
+  typed: Str,
+  line: [Char],
+  caught: [Char],
+) {
+  require copied.is_marking_of(typed) and alignment.accounts_for(copied.marks, line, caught)
+  require not line.has('*') and only_misses(line, caught, 0, 0)
+  claim if diagnosis.diagnose(copied.marks) returns found { found.confusions.size == 0 }
+
+  misses_cost_one_each(line, caught, 0, 0)
+  guesses_cost_more(copied.marks)
+  prove every each in copied.marks { not is_bad_guess(each) }
+  prove if diagnosis.diagnose(copied.marks) returns found {
+    if found.confusions.size > 0 {
+      is_bad_guess(:wrong(found.confusions[0].sent, found.confusions[0].typed))
+    }
+  }
+}
+
+spec fn is_bad_guess(each: Mark) -> Bool { each is :wrong(_, typed) and typed != '*' }
+
+proof fn guesses_cost_more(marks: [Mark]) {
+  require not marks.has(:correct('*'))
+  claim alignment.mistakes_in(marks) - marks.count(each => is_bad_guess(each))
+    >= marks.filter_map(each => each.sent()).size
+      - marks.filter_map(each => each.typed()).count(c => c != '*')
+
+  if marks.size > 0 { guesses_cost_more(marks[..marks.size - 1]) }
+}

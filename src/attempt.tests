@@ -21,3 +21,38 @@ test "characters that were sent one by one are marked one by one" {
 test "an accent that's typed after its letter joins it" {
   expect marked(['E', 'É', 'K'], "ee\u{301} k").diagnosis() == Diagnosis {}
 }
+
+type Letter = k | m | r
+type Catch = right | in_lower_case | after_a_space | left_out | starred | guessed(Letter)
+
+fn Letter.character(self) -> Char { Char(@name.upper_ascii()[0]) }
+
+test "a copy is read a character at a time, and only guesses can be confusions" (
+  steps: List<(Letter, Catch)>,
+) {
+  var typed = ""
+  for (letter, how) in steps {
+    typed.add(match how {
+      :right => "{letter.character()}"
+      :in_lower_case => "{letter.name}"
+      :after_a_space => " {letter.character()}"
+      :left_out => ""
+      :starred => "*"
+      :guessed(other) => "{other.name}"
+    })
+  }
+
+  copied = marked(steps.map(((letter, _)) => letter.character()), typed)
+  expect copied.marks.filter_map(each => each.typed())
+    == typed.replace(" ", "").upper_ascii().char_list()
+  expect copied.diagnosis().mistakes()
+    <= steps.count(((_, how)) => how is :left_out | :starred | :guessed(_))
+  expect copied.diagnosis().confusions.is_empty() or steps.any(((_, how)) => how is :guessed(_))
+}
+
+test "a failed copy fell behind if lost runs are at least half of its mistakes" {
+  line = "ABCDEFGHIJKLMNOPQRST".char_list()
+  expect not marked(line, "ABCDEFGHIJKLMNOPQR").fell_behind()
+  expect marked(line, "XBXDEFGHIJKLMNOPQR").fell_behind()
+  expect not marked(line, "XBXDXFGHIJKLMNOPQR").fell_behind()
+}
