@@ -24,6 +24,8 @@ pub fn writer_for(tx: Tx) -> Learner {
   Learner { reader: private_rows.read_as(tx.user_id) }
 }
 
+pub fn Learner.id(self) -> Text { @reader.owner }
+
 pub fn Learner.key(self, course_id: Str) -> (Text, Text) { (@reader.owner, course_id) }
 
 // Fails with 404 unless the learner is enrolled in that course.

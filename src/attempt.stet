@@ -52,6 +52,8 @@ spec fn as_typed(typed: Str) -> [Char] {
 // The marks cover the whole exercise. If the text only leaves characters out, each of those is one
 // mistake, and all the others are correct.
 pub spec fn Attempt.is_marking_of(self, typed: Str) -> Bool {
+  opaque
+
   (line, meant) = (@exercise.words.flat_map(word => word), as_typed(typed))
   copied = @marks.filter_map(each => each.typed())
   @marks.filter_map(each => each.sent()) == line

@@ -48,6 +48,10 @@ pub fn Enrolment.submit(
   claim not (@level.is_faster_than(old @level)
     and @level.characters.size > (old @level).characters.size)
 
+  claim @is_one_copy_after(old self)
+    and @recent.last() == result.attempt
+    and @exercise_id == next_id
+
   // It's the open exercise that the text is marked against.
   claim result.attempt.exercise == old @exercise and result.attempt.is_marking_of(typed)
 
@@ -79,6 +83,25 @@ pub fn Enrolment.submit(
   @exercise = next_exercise(step, @level.characters, @recent, vocabulary, edit rng)
   @exercise_id = next_id
   Outcome { attempt: copied, step }
+}
+
+// All that one step may do. This doesn't use the coach's own comparisons, or it would share their
+// mistakes.
+pub spec fn Enrolment.is_one_copy_after(self, earlier: Enrolment) -> Bool {
+  latest = @recent.last() else return false
+  kept = @recent[..@recent.size - 1]
+  (was, now) = (earlier.level, @level)
+  has_same_characters = now.characters == was.characters
+  @copy_count == earlier.copy_count + 1
+    and latest.exercise == earlier.exercise
+    and kept == (if earlier.recent.size < 20 { earlier.recent } else { earlier.recent[1..] })
+    and now.pace.character_wpm == was.pace.character_wpm
+    and (has_same_characters
+      or (now.pace == was.pace
+        and @exercise.focus.size == 1
+        and now.characters == was.characters + @exercise.focus))
+    and (latest.is_passed()
+      or (has_same_characters and now.pace.effective_wpm <= was.pace.effective_wpm))
 }
 
 fn next_exercise(

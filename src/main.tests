@@ -5,7 +5,7 @@ import server/access_test { Customer }
 import server/request_search
 import server/two_worlds
 import server/scenarios {
-  Reply, TestClient, anonymous, as_user, becomes_true, day, kill, start, wait,
+  Reply, TestClient, anonymous, as_user, becomes_true, day, kill, power_loss, start, wait,
 }
 
 with scenarios
@@ -213,6 +213,27 @@ test "whatever fails, an acknowledged copy is kept and a retry doesn't count twi
     expect send_copy(ann, path, issued, hear(issued)).text_at("next.action") == "tighten_spacing"
     next = ann.get("{path}/exercise")
     expect next.int_at("effective_wpm") == 9 and next.text_at("characters") == "KM"
+  })
+}
+
+test "after a power cut, a copy is still there, and only its own retry gets its reply" {
+  with_server(() => {
+    path = add_course(small_course)
+    ann = enrolled("ann", path)
+    (issued, with_key) = (ann.get("{path}/exercise"), ann.with_header("idempotency-key", "first"))
+    reply = send_copy(with_key, path, issued, hear(issued)[1..])
+    power_loss()
+    start([])
+
+    expect ann.get("{path}/progress").json_at("recent.0") == reply.json_at("result")
+    expect send_copy(with_key, path, issued, hear(issued)[1..]).body == reply.body
+    expect send_copy(ann, path, issued, hear(issued)).text_at("error") == "not_open"
+    expect ann.get("{path}/progress").int_at("learner.copies") == 1
+
+    // Starting the course again doesn't reopen it.
+    expect ann.delete("{path}/enrolment").status() == 204
+    expect ann.post("{path}/enrolment", "").status() == 201
+    expect send_copy(ann, path, issued, hear(issued)).text_at("error") == "not_open"
   })
 }
 

@@ -5,12 +5,13 @@ import random { Rng }
 import server/http { Created, Reply, Request, Response, SignedIn }
 import server/private_rows { Private }
 import server/verbs { Verbs }
-import ./access
+import ./access { Learner }
 import ./course { Course }
 import ./enrolment { Enrolment }
 import ./morse { Code, Pulse, Timing }
-import ./state { database }
+import ./state { database, State }
 import ./views { AttemptView, MarkView, StepView }
+import ./alignment
 
 pub fn add_routes(edit router: http.Router<Text>) {
   router.write("POST /courses/:course_id/enrolment", enrol)
@@ -126,26 +127,70 @@ fn submit_copy(
   new: NewCopy,
 ) -> Response {
   database.write(request, caller, (state, tx) => {
-    learner = access.writer_for(tx)
-    var enrolled = access.own_enrolment(state, learner, course_id), rng = fresh_rng()
-    if enrolled.exercise_id != exercise_id {
-      fail error.conflict("that isn't your open exercise", code: "not_open")
-    }
-
-    taught = error.found(state.courses.get(course_id))
-    outcome = enrolled.submit(
-      new.text,
-      taught,
-      () => state.vocabulary(course_id),
-      tx.new_id(),
-      tx.now,
-      edit rng,
+    var rng = fresh_rng()
+    received = Received { course_id, exercise_id, text: new.text, at: tx.now }
+    http.json_of(
+      200,
+      record_copy(edit state, access.writer_for(tx), received, tx.new_id(), edit rng),
     )
-    state.enrolments.put(learner.key(course_id), Private(tx.user_id, enrolled))
-    http.json_of(200, Marked {
-      result: views.of_attempt(outcome.attempt),
-      marks: outcome.attempt.marks.map(mark => views.of_mark(mark)),
-      next: views.of_step(outcome.step),
-    })
   })
+}
+
+data Received { course_id: Text, exercise_id: Text, text: Text, at: Moment }
+
+fn record_copy(
+  edit state: State,
+  learner: Learner,
+  received: Received,
+  next_id: Str,
+  edit rng: Rng,
+) -> Marked {
+  spec key = (learner.id(), received.course_id)
+
+  // A copy is taken just when it's of the open exercise, which it closes.
+  claim succeeds
+    == ((old state).courses.has(received.course_id)
+      and (old state).enrolments.row(key)?.owner == learner.id()
+      and (old state).enrolment_at(key)?.exercise_id == received.exercise_id)
+  claim if succeeds {
+    state.enrolment_at(key) is some(saved)
+      and saved.exercise_id == next_id
+      and saved.recent.last() is some(copied)
+      and copied.exercise == (old state).enrolment_at(key)?.exercise
+      and copied.is_marking_of(received.text)
+      and result.result.mistakes == alignment.mistakes_in(copied.marks)
+      and result.marks == copied.marks.map(mark => views.of_mark(mark))
+  }
+
+  // It moves that enrolment on by one step, and changes nothing else.
+  claim identical(state.courses, (old state).courses)
+    and identical(state.word_lists, (old state).word_lists)
+  claim state.enrolments.differs_only_at((old state).enrolments, key)
+  claim if succeeds {
+    (old state).enrolment_at(key) is some(was)
+      and state.enrolment_at(key) is some(now)
+      and now.is_one_copy_after(was)
+  }
+
+  course_id = received.course_id
+  var enrolled = access.own_enrolment(state, learner, course_id)
+  if enrolled.exercise_id != received.exercise_id {
+    fail error.conflict("that isn't your open exercise", code: "not_open")
+  }
+
+  taught = error.found(state.courses.get(course_id))
+  outcome = enrolled.submit(
+    received.text,
+    taught,
+    () => state.vocabulary(course_id),
+    next_id,
+    received.at,
+    edit rng,
+  )
+  state.enrolments.put(learner.key(course_id), Private(learner.id(), enrolled))
+  Marked {
+    result: views.of_attempt(outcome.attempt),
+    marks: outcome.attempt.marks.map(mark => views.of_mark(mark)),
+    next: views.of_step(outcome.step),
+  }
 }

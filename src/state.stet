@@ -157,6 +157,11 @@ pub State is saved_state.Stored {
     kept_one_at_a_time = tx.keeps_rule("speed and characters never rise together", one_at_a_time)
     proved require kept_one_at_a_time
 
+    // No route rewrites a learner's history, or moves them on by anything but a copy.
+    if not tx.skips_proof {
+      proved require after.only_adds_copies_to(before)
+    }
+
     tx.guard_rule(
       "the club has at most 200 courses",
       courses.size() <= max_courses,
@@ -175,9 +180,12 @@ pub State is saved_state.Stored {
   }
 }
 
+pub spec fn State.enrolment_at(self, key: (Text, Text)) -> Enrolment? {
+  opened(try @enrolments.row(key))
+}
+
 spec fn State.has_met(self, learner_id: Text, course_id: Text, character: Char) -> Bool {
-  @enrolments.row((learner_id, course_id)) is some(stored)
-    and opened(stored) is some(enrolled)
+  @enrolment_at((learner_id, course_id)) is some(enrolled)
     and enrolled.level.characters.has(character)
 }
 
@@ -201,6 +209,14 @@ spec fn State.sounds_as_in(self, earlier: State) -> Bool {
     if @has_met(learner_id, course_id, character)
         and earlier.code_of(course_id, character) is not none {
       @code_of(course_id, character) == earlier.code_of(course_id, character)
+    }
+  }
+}
+
+spec fn State.only_adds_copies_to(self, earlier: State) -> Bool {
+  every key: (Text, Text) {
+    if earlier.enrolment_at(key) is some(was) and @enrolment_at(key) is some(now) {
+      now == was or now.is_one_copy_after(was)
     }
   }
 }
