@@ -14,6 +14,7 @@ import ./access
 import ./accounts
 import ./courses
 import ./practice
+import ./privacy
 import ./progress
 import ./state { admin_role, database, instructor_role }
 import ./word_lists

@@ -462,5 +462,19 @@ test "another learner can't tell that Ann has sent a copy" {
       outsiders: [bo, anonymous()],
       () => send_copy(ann, path, issued, "KMK"),
     )
+    _ = copy_well(bo, path)
+  })
+}
+
+test "another learner can't tell that Ann is in a course" {
+  set_time_limit(5m)
+  two_worlds.run(with_server, worlds => {
+    path = add_course(small_course)
+    (ann, bo) = (sign_up("ann"), enrolled("bo", path))
+    _ = worlds.secretly(
+      owner: ann,
+      outsiders: [bo, anonymous()],
+      () => ann.post("{path}/enrolment", ""),
+    )
   })
 }

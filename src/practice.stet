@@ -21,10 +21,10 @@ pub fn add_routes(edit router: http.Router<Text>) {
 }
 
 // A character by itself, for a client to play before the exercise.
-data Sample is Json { character: Text, code: Text, signal: List<Pulse> }
+pub data Sample is Json { character: Text, code: Text, signal: List<Pulse> }
 
 // This leaves out the text, which is shown once the copy has been marked.
-data ExerciseView is Json {
+pub data ExerciseView is Json {
   id: Text,
   kind: Text,
   characters: Text,
@@ -109,15 +109,23 @@ fn withdraw(caller: SignedIn<Text>, request: Request, course_id: Str) -> Respons
 }
 
 fn show_exercise(caller: SignedIn<Text>, request: Request, course_id: Str) -> ExerciseView {
-  database.read(request, state => {
-    enrolled = access.own_enrolment(state, access.reader_for(caller), course_id)
-    exercise_view(enrolled, error.found(state.courses.get(course_id)))
-  })
+  database.read(request, state => open_exercise(state, access.reader_for(caller), course_id))
+}
+
+pub fn open_exercise(state: State, learner: Learner, course_id: Str) -> ExerciseView {
+  claim if succeeds {
+    state.enrolment_at((learner.id(), course_id)) is some(enrolled)
+      and state.courses.row(course_id) is some(taught)
+      and result.plays(enrolled, taught)
+  }
+
+  enrolled = access.own_enrolment(state, learner, course_id)
+  exercise_view(enrolled, error.found(state.courses.get(course_id)))
 }
 
 type Typed = Text where it.char_count() <= 500, "must be at most 500 characters"
 data NewCopy is Json { text: Typed }
-data Marked is Json { result: AttemptView, marks: List<MarkView>, next: StepView }
+pub data Marked is Json { result: AttemptView, marks: List<MarkView>, next: StepView }
 
 fn submit_copy(
   caller: SignedIn<Text>,
@@ -136,9 +144,9 @@ fn submit_copy(
   })
 }
 
-data Received { course_id: Text, exercise_id: Text, text: Text, at: Moment }
+pub data Received { course_id: Text, exercise_id: Text, text: Text, at: Moment }
 
-fn record_copy(
+pub fn record_copy(
   edit state: State,
   learner: Learner,
   received: Received,

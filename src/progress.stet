@@ -4,9 +4,9 @@ import json { Json }
 import server/http { Request, SignedIn, Staff }
 import server/members
 import server/verbs { Verbs }
-import ./access
+import ./access { Learner }
 import ./enrolment { Enrolment }
-import ./state { database }
+import ./state { database, State }
 import ./views { AttemptView }
 import ./sticking_points
 import ./course
@@ -17,17 +17,17 @@ pub fn add_routes(edit router: http.Router<Text>) {
   router.read("GET /courses/:course_id/learners/:learner_id", show_learner)
 }
 
-data WeakCharacter is Json { character: Text, heard: Int, missed: Int }
-data RepeatedConfusion is Json { sent: Text, typed: Text, times: Int }
+pub data WeakCharacter is Json { character: Text, heard: Int, missed: Int }
+pub data RepeatedConfusion is Json { sent: Text, typed: Text, times: Int }
 
-data StickingPointsView is Json {
+pub data StickingPointsView is Json {
   weak_characters: List<WeakCharacter>,
   confusions: List<RepeatedConfusion>,
   lost_runs: Int,
   lost_characters: Int,
 }
 
-data Standing is Json {
+pub data Standing is Json {
   id: Text,
   name: Text,
   characters: Text,
@@ -38,7 +38,7 @@ data Standing is Json {
   sticking_points: StickingPointsView,
 }
 
-data Progress is Json { learner: Standing, recent: List<AttemptView> }
+pub data Progress is Json { learner: Standing, recent: List<AttemptView> }
 
 // Returns none for a member who has just left, and whose results are about to be deleted.
 fn standing(member: members.Member?, enrolled: Enrolment) -> Standing? {
@@ -72,9 +72,16 @@ fn progress(member: members.Member?, enrolled: Enrolment) -> Progress {
 
 fn show_own(caller: SignedIn<Text>, request: Request, course_id: Str) -> Progress {
   member = database.members().get(caller.id)
-  database.read(request, state => {
-    progress(member, access.own_enrolment(state, access.reader_for(caller), course_id))
-  })
+  database.read(request, state => own_progress(state, access.reader_for(caller), member, course_id))
+}
+
+pub fn own_progress(
+  state: State,
+  learner: Learner,
+  member: members.Member?,
+  course_id: Str,
+) -> Progress {
+  progress(member, access.own_enrolment(state, learner, course_id))
 }
 
 fn show_learner(
