@@ -95,6 +95,8 @@ test "a new learner gets the first two characters, and the same exercise until t
     expect Set.of(hear(first).char_list()) == Set.of(['K', 'M', ' '])
     expect hear(first).words().count() == 10
     expect ann.post("{path}/enrolment", "").status() == 409
+    bo = sign_up("bo")
+    expect bo.post("{path}/enrolment", "").body == bo.get("{path}/exercise").body
 
     kill()
     start([])

@@ -78,6 +78,15 @@ def add_largest_course(admin):
     return course
 
 
+def revise_largest_course(admin, course):
+    """Only one of its learners has met the last character."""
+    draft = call(admin, "GET", course)
+    del draft["id"]
+    call(admin, "PUT", course, draft | {"title": "Revised"})
+    call(admin, "PUT", course, draft | {"alphabet": draft["alphabet"] | {characters[199]: "."}}, 409)
+    call(admin, "PUT", course, draft | {"alphabet": draft["alphabet"] | {"E": "."}}, 400)
+
+
 def enrol(name, course):
     token = call(None, "POST", "/join", login(name))["token"]
     call(token, "POST", f"{course}/enrolment", status=201)
@@ -111,6 +120,7 @@ try:
             job.result()
     report = call(admin, "GET", f"{course}/learners?limit=200")
     assert sorted(learner["copies"] for learner in report["learners"]) == [21] * 20 + [276]
+    revise_largest_course(admin, course)
     assert len(call(admin, "GET", f"{course}/learners/{report['learners'][9]['id']}")["recent"]) == 20
 
     server.kill()
