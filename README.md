@@ -75,25 +75,51 @@ standard. NOTES.md has the finer rules.
 
 ## What's proved, and what's tested
 
-Proved, for every call that returns:
-- **One dropped character is one mistake, and all the others are marked correct.** If several are
-  dropped and nothing else is wrong, each is one mistake and none is a confusion. For any copy, the
-  marks read back as both lines, and the mistakes come to their edit distance.
-- **A saved exercise has only characters that its learner has been introduced to,** and marking a
-  copy adds a character only in an `add_character` step.
-- **No change to the stored data raises a learner's speed and number of characters together,**
-  whichever route makes it. Only a copy that passed earns either.
-- **A dash is exactly three dots at every speed,** and a signal has one tone for each dot and dash of
-  the codes that it's made from, in order.
+The numbers are those of the rules in NOTES.md. A proof covers the calls that return, and trusts the
+store and the other libraries. One about a reply stops at the record that's sent: that the route
+passes on the real caller and text, and the JSON that it writes, are only tested.
 
-Checked on every write: only instructors change courses, only a learner changes their own enrolment,
-and a course with learners keeps its characters. The compiler checks that only src/access.stet and
-those rules can open an enrolment.
+1. **One dropped character is one mistake.**
+   - Proved, from the typed text, in any case and with any spaces, to the saved marks and the reply's
+     marks and count: if a copy only leaves characters out, each is one mistake and all the others
+     are correct. For any copy, the marks cover the whole exercise with the fewest mistakes.
+   - Only tested: reading a text that has characters that weren't sent, such as `*` or an accent, and
+     choosing between equally good alignments (against a search of them all).
+2. **A learner only hears what they've been introduced to.**
+   - Proved: a saved exercise has only the learner's characters, and a new one is its `focus`. Its
+     tones and silences spell exactly those characters' codes. Whichever route changes the data, a
+     character that a learner has met keeps its code, and no other in the course shares it.
+   - It's up to the client to play the `focus` first.
+3. **Speed and characters never rise together.**
+   - Proved for every route: a change that adds a character adds just one and leaves both speeds
+     alone, and only a copy that passed earns a character or more speed.
+   - Only tested: which step is chosen, and that good copies do finish a course.
+4. **A dash is three dots.**
+   - Proved at every speed, of an exercise's signal and of its `focus`.
+   - Only tested: that the durations come to the stated words a minute.
+5. **A lost run is never a confusion.**
+   - Proved: every lost run in the marks is found, and the confusions are just the wrong characters
+     outside them. Only those count toward a drill or a listed confusion, and only those and single
+     misses count as a weak character's misses. Someone who leaves characters out or types `*`, and
+     never guesses, has no confusions.
+   - The proof starts from the marks. A guess that's right by chance splits a run, and a wrong guess
+     beside it can then count as a confusion.
+   - Only tested: a run's `at`, when lost runs count as falling behind, and which sticking points
+     are listed, in what order.
+6. **An exercise is marked once, and its copy is kept.**
+   - Proved: a copy is taken exactly when it names the learner's open exercise, which the next then
+     replaces. A route can start or delete an enrolment, or add one copy and drop the oldest of 20,
+     and can change it in no other way.
+   - Only tested: that the next exercise's id is a new one, and copies that race, are retried, or
+     meet a crash, a power cut or a disk fault.
+7. **Results are private, and only instructors change a course.**
+   - Proved for every route: only an instructor changes a course or its words, and only a learner
+     changes their enrolment. Removing a member deletes theirs in their name.
+   - Proved in src/privacy.stet: other people's enrolments make no difference to the exercise, the
+     marking or the progress that a learner gets, or to a refusal of one. It says nothing of timing.
+   - The compiler checks that only the functions listed in src/main.stet can open an enrolment.
+   - Only tested: who may call each route, and that the other routes don't show that someone has
+     enrolled or sent a copy.
 
-Only tested:
-- Ignoring case and spaces, choosing between equally good alignments (against a search of them all),
-  telling lost runs from confusions, which step is chosen, and the sticking points.
-- Looking up an exercise's codes, the lengths of its silences, and the JSON. The server's tests copy
-  each exercise from its durations alone.
-- Who may call each route, that an exercise is marked once when copies race, and that an
-  acknowledged copy survives crashes and disk faults. test/largest.py runs the largest sizes.
+Checked on every write, and not proved: a course with learners keeps even the characters that none
+of them has met, and the limits on courses and word lists. test/largest.py runs the largest sizes.
