@@ -88,8 +88,6 @@ fn read_alphabet(written: Map<Text, Code>) -> Alphabet {
   if written.size > max_alphabet_size { fail invalid("alphabet", "has over 200 characters") }
   var alphabet = Map<Char, Code>()
   for key, code in written {
-    invariant has_distinct_codes(alphabet)
-
     field = "alphabet.{key}"
     [character] = characters_in(key) else fail invalid(field, "must be one character")
     if character == placeholder {

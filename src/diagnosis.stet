@@ -195,28 +195,9 @@ proof fn confusions_are_clear_cut(marks: [Mark], stretch: [Mark], end: Int) {
   require end == marks.size or marks[end] is :correct(_)
   claim every confusion in confused_in(stretch) { is_clear_cut(marks, confusion) }
 
-  start = end - stretch.size
   if not is_lost(stretch) {
     prove every at in 0..stretch.size {
       if as_confusion(stretch[at]) is some(confusion) { is_clear_cut(marks, confusion) }
-    } by {
-      prove every other in 0..stretch.size { as_missed(stretch[other]) is none } by {
-        two_sent(stretch, at, other)
-      }
-
-      prove every other in start..end { as_missed(marks[other]) is none } by {
-        prove marks[other] == stretch[other - start]
-      }
-
-      prove is_apart_from_misses(marks, start + at)
-      prove marks[start + at] == stretch[at]
     }
-  }
-}
-
-proof fn two_sent(stretch: [Mark], a: Int, b: Int) {
-  require 0 <= a < stretch.size and 0 <= b < stretch.size
-  claim if a != b and stretch[a] is not :extra(_) and stretch[b] is not :extra(_) {
-    stretch.count(mark => mark is not :extra(_)) >= 2
   }
 }

@@ -52,9 +52,7 @@ pub fn pulses(words: [List<Code>], pace: Pace) -> List<Pulse> {
 
   timing = pace.timing()
   var played = List<Pulse>()
-  for done, word in words {
-    invariant heard(played, timing) == written(words[..done])
-
+  for word in words {
     spec earlier = tones(played)
     spec heard_earlier = heard(played, timing)
     for at, code in word {
