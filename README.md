@@ -104,12 +104,12 @@ passes on the real caller and text, and the JSON that it writes, are only tested
      never guesses, has no confusions.
    - The proof starts from the marks. A guess that's right by chance splits a run, and a wrong guess
      beside it can then count as a confusion.
-   - Only tested: a run's `at`, when lost runs count as falling behind, and which sticking points
-     are listed, in what order.
+   - Only tested: a run's `at`, when lost runs count as falling behind, which sticking points are
+     listed and in what order, and putting all of these into a reply.
 6. **An exercise is marked once, and its copy is kept.**
-   - Proved: a copy is taken exactly when it names the learner's open exercise, which the next then
-     replaces. A route can start or delete an enrolment, or add one copy and drop the oldest of 20,
-     and can change it in no other way.
+   - Proved: a well-formed copy is marked exactly when it names the learner's open exercise, which
+     the next then replaces. Every change to an enrolment, but for starting or deleting it, adds
+     one copy of the open exercise and keeps the 19 before it.
    - Only tested: that the next exercise's id is a new one, and copies that race, are retried, or
      meet a crash, a power cut or a disk fault.
 7. **Results are private, and only instructors change a course.**
