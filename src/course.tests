@@ -45,6 +45,11 @@ test "a teaching order has two or more of the alphabet's characters, once each" 
   expect bad_field(draft([("K", "-.-"), ("M", "--")], order)) == "teaching_order"
 }
 
+test "a Thai tone mark that's put before a vowel is taught before it" {
+  thai = draft([("ก", "--."), ("\u{e48}", "..-"), ("\u{e38}", "..-.-")], "ก\u{e48}\u{e38}")
+  expect thai.to_course().teaching_order == ['ก', '\u{e48}', '\u{e38}']
+}
+
 test "spacing can't be tighter than the characters' own speed" {
   usual = draft([("K", "-.-"), ("M", "--")], "KM")
   expect bad_field(Draft { ..usual, effective_wpm: 20 }) is none

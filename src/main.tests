@@ -257,6 +257,21 @@ test "instructors keep word lists" {
   })
 }
 
+// Wabun, the Japanese code, sends a kana's voicing mark as a character of its own.
+const wabun_course: Str = `{"title":"Wabun","teaching_order":"カ \u3099 キ","alphabet":{"カ":".-..","\u3099":"..","キ":"-.-.."}}`
+
+test "a course with a voicing mark can be saved as it's shown, and can have words with the mark" {
+  with_server(() => {
+    (path, elmer) = (add_course(wabun_course), log_in("elmer"))
+    shown = elmer.get(path)
+    revised = wabun_course.replace(`カ \u3099 キ`, shown.text_at("teaching_order"))
+    expect elmer.put(path, revised).body == shown.body
+
+    expect elmer.put("{path}/word-lists/keys", `{"words":["カキ\u3099"]}`).status() == 200
+    expect elmer.get("{path}/word-lists/keys").text_at("words.0") == "カキ\u{3099}"
+  })
+}
+
 test "tighter spacing is tried on the words that the learner can spell" {
   with_server(() => {
     path = add_course(small_course)
