@@ -63,6 +63,32 @@ test "a word list has each word once, in the alphabet's case" {
   expect WordList(["KM", bad], alphabet) fails error.Error { status: 400, .. }
 }
 
+// Unicode joins or reorders many pairs of these, and some are what it joins others into.
+table Sign   | character: Char {
+  e          | 'E'
+  acute      | '\u{301}'
+  e_acute    | 'É'
+  ka         | 'カ'
+  voicing    | '\u{3099}'
+  thai_tone  | '\u{e48}'
+  thai_vowel | '\u{e38}'
+  kiyeok     | '\u{1100}'
+  jamo_a     | '\u{1161}'
+}
+
+type Signs = List<Sign> where 1 <= it.size <= 30
+
+test "a teaching order or a word that's in the alphabet's characters is kept as it's written" (
+  signs: Signs,
+) {
+  word = signs.map(sign => sign.character)
+  order = Set.of(word + ['K', 'M']).keys()
+  alphabet: List<(Text, Code)> = List.filled_by(order.size, i => ("{order[i]}", ".".repeat(i + 1)))
+  course = draft(alphabet, text_of(order)).to_course()
+  expect course.teaching_order == order
+  expect WordList([text_of(word)], course.alphabet).words == [text_of(word)]
+}
+
 const sample_course: [u8] = embed "../samples/koch.json"
 const sample_words: [u8] = embed "../samples/words.json"
 
