@@ -32,8 +32,9 @@
 - Where a copy can be read in several ways, it gets the fewest mistakes, then the most correct
   characters, then the fewest separate stretches. So two swapped characters are one extra and one
   dropped.
-- An accent that's typed after its letter makes one character with it, unless the exercise has that
-  accent as a character of its own.
+- An accent that's typed after its letter makes one character with it, unless the accent is a
+  character of its own: in the exercise, for a copy, or in the alphabet, for a word or a teaching
+  order.
 - A confusion counts toward a drill in either direction, but only once both characters have been
   introduced. Passing a drill clears that pair's count.
 - A learner starts with the first two characters of the teaching order. An exercise has 50

@@ -14,7 +14,7 @@ pub fn mark(sent: Exercise, pace: Pace, typed: Str, now: Moment) -> Attempt {
 
   line = sent.characters()
   proof alignment.omissions_add_nothing(line, as_typed(typed), 0, 0)
-  marks = alignment.align(line, course.characters_in_copy(typed, line))
+  marks = alignment.align(line, course.characters_in(typed, line))
   Attempt { at: now, pace, exercise: sent, marks }
 }
 

@@ -32,21 +32,18 @@ pub data Draft is Json {
 }
 
 // Returns the characters that a text stands for. Morse has no case, and spaces aren't characters.
-pub fn characters_in(text: Str) -> List<Char> { without_case_or_spaces(unicode.nfc(text)) }
-
-// The same for a copy, except that a character that was sent is never joined to the one before it.
-// An alphabet may have an accent as a character of its own.
-pub fn characters_in_copy(typed: Str, sent: [Char]) -> List<Char> {
-  plain = without_case_or_spaces(typed)
-  if plain.all(c => sent.has(c)) { return plain }
+// An accent joins the letter before it, unless it's `known` as a character of its own.
+pub fn characters_in(text: Str, known: [Char]) -> List<Char> {
+  plain = without_case_or_spaces(text)
+  if plain.all(c => known.has(c)) { return plain }
 
   var spaced = ""
-  for c in typed.chars {
-    if sent.has(c) { spaced.push(' ') }
+  for c in text.chars {
+    if known.has(c) { spaced.push(' ') }
     spaced.push_char(c)
   }
 
-  characters_in(spaced)
+  without_case_or_spaces(unicode.nfc(spaced))
 }
 
 fn without_case_or_spaces(text: Str) -> List<Char> {
@@ -64,7 +61,7 @@ pub fn Draft.to_course(self) -> Course {
   claim if succeeds { has_distinct_codes(result.alphabet) }
 
   alphabet = read_alphabet(@alphabet)
-  teaching_order = characters_in(@teaching_order)
+  teaching_order = characters_in(@teaching_order, alphabet.keys())
   if teaching_order.size < first_lesson_size {
     fail invalid("teaching_order", "needs at least two characters")
   }
@@ -89,7 +86,7 @@ fn read_alphabet(written: Map<Text, Code>) -> Alphabet {
   var alphabet = Map<Char, Code>()
   for key, code in written {
     field = "alphabet.{key}"
-    [character] = characters_in(key) else fail invalid(field, "must be one character")
+    [character] = characters_in(key, known: []) else fail invalid(field, "must be one character")
     if character == placeholder {
       fail invalid(field, "is kept for marking a missed character")
     }
@@ -120,9 +117,10 @@ pub data WordList { words: List<Text> }
 // Fails with 400, naming the word, unless each one can be sent in this alphabet.
 pub fn WordList.new(written: [Text], alphabet: Alphabet) -> WordList {
   if written.size > max_list_size { fail invalid("words", "has over 5,000 words") }
+  known = alphabet.keys()
   var words = Set<Text>()
   for at, word in written {
-    characters = characters_in(word)
+    characters = characters_in(word, known)
     if unicode.words(word).size != 1 or characters.size > max_word_length {
       fail invalid("words[{at}]", "must be one word of at most 30 characters")
     }

@@ -9,15 +9,15 @@ fn bad_field(written: Draft) -> Text? {
 }
 
 test "case, spaces and the way that an accent is encoded make no difference" {
-  expect characters_in(" k\tм\n e\u{301}\u{a0}5\u{3000}") == ['K', 'М', 'É', '5']
+  expect characters_in(" k\tм\n e\u{301}\u{a0}5\u{3000}", known: []) == ['K', 'М', 'É', '5']
 }
 
 test "whatever character an alphabet ends up with, typing it gives that character" {
   for number in 0..0x110000 {
     written = Char.of(u32(number)) else continue
     if not unicode.is_printable(written) { continue }
-    if characters_in("{written}") is [kept] and kept != written {
-      expect characters_in("{kept}") == [kept]
+    if characters_in("{written}", known: []) is [kept] and kept != written {
+      expect characters_in("{kept}", known: []) == [kept]
     }
   }
 }
