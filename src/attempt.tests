@@ -22,6 +22,11 @@ test "an accent that's typed after its letter joins it" {
   expect marked(['E', 'É', 'K'], "ee\u{301} k").diagnosis() == Diagnosis {}
 }
 
+test "a kana that the keyboard has joined to its voicing mark is both of them" {
+  expect marked(['カ', '\u{3099}', 'キ'], "\u{30ac}キ").diagnosis() == Diagnosis {}
+  expect marked(['カ', '\u{3099}', 'キ'], "\u{30ac}").diagnosis() == Diagnosis { dropped: ['キ'] }
+}
+
 type Letter = k | m | r
 type Catch = right | in_lower_case | after_a_space | left_out | starred | guessed(Letter)
 
