@@ -27,6 +27,15 @@ test "a kana that the keyboard has joined to its voicing mark is both of them" {
   expect marked(['カ', '\u{3099}', 'キ'], "\u{30ac}").diagnosis() == Diagnosis { dropped: ['キ'] }
 }
 
+test "whichever characters a keyboard joins, a perfect copy has no mistakes" {
+  for number in 0..0x110000 {
+    joined = Char.of(u32(number)) else continue
+    parts = unicode.nfd("{joined}").char_list().map(part => unicode.upper_char(part))
+    if parts.size < 2 { continue }
+    expect marked(parts + parts, "{joined}{joined}").diagnosis() == Diagnosis {}
+  }
+}
+
 type Letter = k | m | r
 type Catch = right | in_lower_case | after_a_space | left_out | starred | guessed(Letter)
 
