@@ -34,7 +34,7 @@
   dropped.
 - An accent that's typed after its letter makes one character with it, unless the accent is a
   character of its own: in the exercise, for a copy, or in the alphabet, for a word or a teaching
-  order.
+  order. Then the two are read apart, even if the keyboard has joined them, as it does in ガ.
 - A confusion counts toward a drill in either direction, but only once both characters have been
   introduced. Passing a drill clears that pair's count.
 - A learner starts with the first two characters of the teaching order. An exercise has 50

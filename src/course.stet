@@ -32,19 +32,26 @@ pub data Draft is Json {
 }
 
 // Returns the characters that a text stands for. Morse has no case, and spaces aren't characters.
-// An accent joins the letter before it, unless it's `known` as a character of its own.
+// An accent joins the letter before it, unless it's `known` as a character of its own. Then it's
+// kept apart, even if the keyboard has joined the two.
 pub fn characters_in(text: Str, known: [Char]) -> List<Char> {
   plain = without_case_or_spaces(text)
   if plain.all(c => known.has(c)) { return plain }
 
+  // NFC joins nothing across a space.
   var spaced = ""
   for c in text.chars {
-    if known.has(c) { spaced.push(' ') }
-    spaced.push_char(c)
+    parts: List<Char> = if is_known(c, known) { [c] } else { unicode.nfd("{c}").char_list() }
+    for part in parts {
+      if is_known(part, known) { spaced.push(' ') }
+      spaced.push_char(part)
+    }
   }
 
   without_case_or_spaces(unicode.nfc(spaced))
 }
+
+fn is_known(c: Char, known: [Char]) -> Bool { known.has(unicode.upper_char(c)) }
 
 fn without_case_or_spaces(text: Str) -> List<Char> {
   text.char_list().filter(c => not c.is_space()).map(c => unicode.upper_char(c))
