@@ -36,6 +36,11 @@ test "whichever characters a keyboard joins, a perfect copy has no mistakes" {
   }
 }
 
+test "a sharp s is right in either case" {
+  (sent, typed) = each(('ẞ', 'ß'), ('ß', 'ẞ'))
+  expect marked(['K', sent], "k{typed}").diagnosis() == Diagnosis {}
+}
+
 type Letter = k | m | r
 type Catch = right | in_lower_case | after_a_space | left_out | starred | guessed(Letter)
 
