@@ -13,6 +13,8 @@
   leave this one first. The other way would be a step that introduces the character again.
 - **Is a space a character?** No. Spaces in a copy are ignored, or a dropped one-letter word would
   be two mistakes.
+- **Will a course be in Turkish?** A typed `i` is always `I`, so an alphabet's `İ` has to be typed as
+  a capital. The other way would be for a course to name its language.
 
 ## Rules that always hold
 1. If I drop one character, that's one mistake, and the rest of my line is still right.

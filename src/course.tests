@@ -22,6 +22,22 @@ test "whatever character an alphabet ends up with, typing it gives that characte
   }
 }
 
+test "whatever character an alphabet has, typing it in any case gives that character" {
+  for number in 0..0x110000 {
+    written = Char.of(u32(number)) else continue
+
+    // Its lower case is also I's, and a course doesn't say that it's Turkish. NOTES.md asks.
+    if written == 'İ' { continue }
+    for typed in [unicode.lower_char(written), unicode.title_char(written)] {
+      if typed == written { continue }
+      for (key, other) in [(written, typed), (typed, written)] {
+        kept = characters_in("{key}", known: [])
+        expect characters_in("{other}", kept) == kept
+      }
+    }
+  }
+}
+
 test "a course is taught in the order given, which may leave characters out" {
   course = draft([("k", "-.-"), ("M", "--"), ("R", ".-.")], "m K").to_course()
   expect course.teaching_order == ['M', 'K'] and course.alphabet.get('K') == "-.-"
