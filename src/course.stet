@@ -41,17 +41,24 @@ pub fn characters_in(text: Str, known: [Char]) -> List<Char> {
   // NFC joins nothing across a space.
   var spaced = ""
   for c in text.chars {
-    parts: List<Char> = if is_known(c, known) { [c] } else { unicode.nfd("{c}").char_list() }
-    for part in parts {
-      if is_known(part, known) { spaced.push(' ') }
-      spaced.push_char(part)
+    if known_form(c, known) is some(whole) {
+      spaced.add(" {whole}")
+      continue
+    }
+
+    for part in unicode.nfd("{c}").chars {
+      spaced.add(if known_form(part, known) is some(form) { " {form}" } else { "{part}" })
     }
   }
 
   without_case_or_spaces(unicode.nfc(spaced))
 }
 
-fn is_known(c: Char, known: [Char]) -> Bool { known.has(unicode.upper_char(c)) }
+// Returns the known character that's `c` in some case. Upper case alone doesn't match ß with ẞ.
+fn known_form(c: Char, known: [Char]) -> Char? {
+  (upper, folded) = (unicode.upper_char(c), unicode.fold_char(c))
+  if known.has(upper) { upper } else { known.first_where(it => unicode.fold_char(it) == folded) }
+}
 
 fn without_case_or_spaces(text: Str) -> List<Char> {
   text.char_list().filter(c => not c.is_space()).map(c => unicode.upper_char(c))
