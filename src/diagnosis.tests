@@ -25,6 +25,13 @@ test "a guess in the middle of a lost run isn't a confusion" {
   expect diagnosed("PARISLONDON", "PAXNDON") == Diagnosis { lost_runs: [run(2, "RISLO")] }
 }
 
+test "a guess that's right by chance doesn't end a lost run" {
+  // CDEFGH went by, and the learner got down one of them, or guessed it.
+  typed = each("ABXDIJ", "ABGXIJ", "ABDIJ", "ABXDYFIJ", "AB**E*GXIJ")
+  found = diagnosed("ABCDEFGHIJ", typed)
+  expect found.confusions.is_empty() and found.dropped.is_empty() and found.lost_runs.size == 1
+}
+
 test "confusions and lost runs in one line are told apart" {
   expect diagnosed("SUNDAYMORNINGS", "HUNMOERNIGH") == Diagnosis {
     confusions: [s_as_h, s_as_h],
