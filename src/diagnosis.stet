@@ -36,6 +36,9 @@ pub fn diagnose(marks: [Mark]) -> Diagnosis {
   // A guess is never a confusion unless a correct character parts it from all that was missed.
   claim every confusion in result.confusions { is_clear_cut(marks, confusion) }
 
+  // One correct character may be luck, so it takes two in a row to part a guess from a lost run.
+  claim every confusion in result.confusions { is_clear_of_losses(marks, confusion) }
+
   spec var judged: [[Mark]] = []
   var diagnosis = Diagnosis {}, stretch = List<Mark>(), at: Size = 0
   for done, mark in marks {
@@ -187,6 +190,38 @@ spec fn is_apart_from_misses(marks: [Mark], at: Int) -> Bool {
       any i in 0..marks.size { (at < i < miss or miss < i < at) and marks[i] is :correct(_) }
     }
   }
+}
+
+spec fn is_clear_of_losses(marks: [Mark], confusion: Confusion) -> Bool {
+  any at in 0..marks.size {
+    as_confusion(marks[at]) == confusion and is_apart_from_losses(marks, at)
+  }
+}
+
+spec fn is_apart_from_losses(marks: [Mark], at: Int) -> Bool {
+  every miss in 0..marks.size {
+    every other in 0..marks.size {
+      if is_loss(marks, miss, other) {
+        any i in 0..marks.size - 1 {
+          (at < i < miss or miss < i < at)
+            and marks[i] is :correct(_)
+            and marks[i + 1] is :correct(_)
+        }
+      }
+    }
+  }
+}
+
+// One sent character was missed, and another wasn't caught, with nothing correct between them.
+spec fn is_loss(marks: [Mark], miss: Int, other: Int) -> Bool {
+  0 <= miss < marks.size
+    and 0 <= other < marks.size
+    and miss != other
+    and as_missed(marks[miss]) is not none
+    and marks[other] is :dropped(_) | :wrong(_, _)
+    and every i in 0..marks.size {
+      if miss < i < other or other < i < miss { marks[i] is not :correct(_) }
+    }
 }
 
 proof fn confusions_are_clear_cut(marks: [Mark], stretch: [Mark], end: Int) {
