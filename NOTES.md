@@ -11,6 +11,13 @@
 - **How is a wrong code corrected once a learner has met it?** It can't be while they're enrolled,
   since they'd hear a sound that was never introduced. The instructor makes a new course, or they
   leave this one first. The other way would be a step that introduces the character again.
+- **How readily is a guess taken for a confusion?** A copy doesn't say which characters were guesses,
+  so rule 5 can fail for someone who guesses. If 10 characters are lost and 7 guessed, a false
+  confusion shows in about 50% of copies with 2 characters learned, 30% with 5 and 10% with 12.
+  Ending a lost run at three correct in a row, and not two, would make that 35%, 8% and 2%, but more
+  real confusions would slow a learner down instead of being drilled. The opposite happens too: with
+  2 characters, someone who mixes up 15% and misses none is shown a lost run in a fifth of copies.
+  To tell these apart, a client would have to send the time of each key.
 - **Is a space a character?** No. Spaces in a copy are ignored, or a dropped one-letter word would
   be two mistakes.
 - **Will a course be in Turkish?** A typed `i` is always `I`, so an alphabet's `İ` has to be typed as
@@ -28,12 +35,13 @@
    course.
 
 ## Other rules
-- A lost run is an unbroken stretch of mistakes that covers two or more sent characters, at least one
-  of them missed. Each of its characters is one mistake, and guesses in it aren't confusions.
-- Wrong characters in a row, with none missed, are each a confusion.
+- A lost run needs two sent characters in a row that weren't caught, at least one of them missed. It
+  takes in the mistakes on either side, as far as two correct characters in a row. Each character
+  in it that's wrong or missed is one of its `mistakes`, and guesses in it aren't confusions.
+- Outside a lost run, wrong characters in a row are each a confusion.
 - Where a copy can be read in several ways, it gets the fewest mistakes, then the most correct
-  characters, then the fewest separate stretches. So two swapped characters are one extra and one
-  dropped.
+  characters, then the fewest unbroken stretches of mistakes. So two swapped characters are one extra
+  and one dropped.
 - An accent that's typed after its letter makes one character with it, unless the accent is a
   character of its own: in the exercise, for a copy, or in the alphabet, for a word or a teaching
   order. Then the two are read apart, even if the keyboard has joined them, as it does in ガ.

@@ -100,10 +100,12 @@ passes on the real caller and text, and the JSON that it writes, are only tested
 5. **A lost run is never a confusion.**
    - Proved: every lost run in the marks is found, and the confusions are just the wrong characters
      outside them. Only those count toward a drill or a listed confusion, and only those and single
-     misses count as a weak character's misses. Someone who leaves characters out or types `*`, and
-     never guesses, has no confusions.
-   - The proof starts from the marks. A guess that's right by chance splits a run, and a wrong guess
-     beside it can then count as a confusion.
+     misses count as a weak character's misses. Two correct characters in a row always lie between a
+     confusion and a lost run. Someone who leaves characters out or types `*`, and never guesses, has
+     no confusions.
+   - The proof starts from the marks, so the rule isn't guaranteed for someone who guesses. Two lucky
+     guesses in a row end a run, and a wrong guess beyond them counts as a confusion. That's common
+     while a learner has few characters. NOTES.md has the figures.
    - Only tested: a run's `at`, when lost runs count as falling behind, which sticking points are
      listed and in what order, and putting all of these into a reply.
 6. **An exercise is marked once, and its copy is kept.**

@@ -4,8 +4,10 @@ import ./course { placeholder }
 
 pub data Confusion { sent: Char, typed: Char }
 
-// Characters that went by while the learner was behind. `at` counts sent characters from 0.
-pub data LostRun { at: Size, characters: List<Char> }
+// Characters that went by while the learner was behind. `at` counts sent characters from 0. One
+// that they got right in the midst of it is among the `characters`, and isn't one of the
+// `mistakes`.
+pub data LostRun { at: Size, characters: List<Char>, mistakes: Size }
 
 // Each mistake is in exactly one of these.
 pub data Diagnosis {
@@ -15,7 +17,7 @@ pub data Diagnosis {
   extra: List<Char> = [],
 }
 
-pub fn Diagnosis.lost(self) -> Int { @lost_runs.sum(run => run.characters.size) }
+pub fn Diagnosis.lost(self) -> Int { @lost_runs.sum(run => run.mistakes) }
 
 pub fn Diagnosis.mistakes(self) -> Int {
   claim result == total(self)
@@ -23,7 +25,8 @@ pub fn Diagnosis.mistakes(self) -> Int {
   @confusions.size + @lost() + @dropped.size + @extra.size
 }
 
-// Judges each unbroken stretch of mistakes as a whole.
+// Judges each stretch of mistakes as a whole. It goes on until two characters in a row are correct,
+// since the alignment can often find a match for one guess.
 pub fn diagnose(marks: [Mark]) -> Diagnosis {
   claim total(result) == alignment.mistakes_in(marks)
 
@@ -33,25 +36,26 @@ pub fn diagnose(marks: [Mark]) -> Diagnosis {
   // Every lost run is found, whole. The confusions and single misses are just those outside them.
   claim result.sorts(stretches_in(marks))
 
-  // A guess is never a confusion unless a correct character parts it from all that was missed.
-  claim every confusion in result.confusions { is_clear_cut(marks, confusion) }
-
   // One correct character may be luck, so it takes two in a row to part a guess from a lost run.
   claim every confusion in result.confusions { is_clear_of_losses(marks, confusion) }
 
   spec var judged: [[Mark]] = []
   var diagnosis = Diagnosis {}, stretch = List<Mark>(), at: Size = 0
   for done, mark in marks {
-    invariant total(diagnosis) + stretch.size == alignment.mistakes_in(marks[..done])
-    invariant every held in stretch { held is not :correct(_) and marks.has(held) }
+    invariant total(diagnosis) + alignment.mistakes_in(stretch)
+      == alignment.mistakes_in(marks[..done])
+    invariant every held in stretch { marks.has(held) }
     invariant every confusion in diagnosis.confusions { is_in(marks, confusion) }
-    invariant stretches_in(marks[..done]) == judged + [stretch] and diagnosis.sorts(judged)
+    invariant stretches_before(marks, done) == judged + [stretch] and diagnosis.sorts(judged)
     invariant stretch.size <= done and stretch == marks[done - stretch.size..done]
-    invariant stretch.size == done or marks[done - stretch.size - 1] is :correct(_)
-    invariant every confusion in diagnosis.confusions { is_clear_cut(marks, confusion) }
+    invariant stretch.size == done or ends_stretch(marks, done - stretch.size - 1)
+    invariant every confusion in diagnosis.confusions { is_clear_of_losses(marks, confusion) }
 
-    if mark is :correct(_) {
-      proof confusions_are_clear_cut(marks, stretch, done)
+    is_between_mistakes = 0 < done < marks.size - 1
+      and marks[done - 1] is not :correct(_)
+      and marks[done + 1] is not :correct(_)
+    if mark is :correct(_) and not is_between_mistakes {
+      proof confusions_are_clear_of_losses(marks, stretch, done)
       spec judged = judged + [stretch]
       at += diagnosis.add_stretch(stretch, at) + 1
       stretch.clear()
@@ -60,40 +64,33 @@ pub fn diagnose(marks: [Mark]) -> Diagnosis {
     }
   }
 
-  proof confusions_are_clear_cut(marks, stretch, marks.size)
+  proof confusions_are_clear_of_losses(marks, stretch, marks.size)
   _ = diagnosis.add_stretch(stretch, at)
   diagnosis
 }
 
-// A stretch is a lost run if it covers two or more sent characters and the learner missed any of
-// them. Whatever they typed in it can't be matched to one of its characters with any confidence, so
-// none of that is a confusion. Returns how many sent characters the stretch covers.
+// Whatever the learner typed in a lost run can't be matched to one of its characters with any
+// confidence, so none of that is a confusion. Returns how many sent characters the stretch covers.
 fn Diagnosis.add_stretch(edit self, stretch: [Mark], at: Size) -> Size {
-  require stretch.all(mark => mark is not :correct(_))
-  claim total(self) == total(old self) + stretch.size
+  claim total(self) == total(old self) + alignment.mistakes_in(stretch)
   claim every confusion in @confusions {
     (old @confusions).has(confusion) or is_in(stretch, confusion)
   }
 
   claim @confusions == old @confusions + confused_in(stretch)
   claim @dropped == old @dropped + dropped_in(stretch)
-  claim @lost_runs.map(run => run.characters)
-    == (old @lost_runs).map(run => run.characters) + lost_in(stretch)
+  claim @lost_runs.map(run => (run.characters, run.mistakes))
+    == (old @lost_runs).map(run => (run.characters, run.mistakes)) + lost_in(stretch)
 
   sent = stretch.filter_map(mark => mark.sent())
-  is_lost_run = sent.size >= 2 and stretch.any(mark => is_missed(mark))
-  prove sent.size == stretch.count(mark => mark is not :extra(_))
-  prove is_lost_run == is_lost(stretch)
-  if is_lost_run { @lost_runs.push(LostRun { at, characters: sent }) }
+  mistakes = stretch.count(mark => is_uncaught(mark))
+  is_lost_run = fell_behind_in(stretch)
+  if is_lost_run { @lost_runs.push(LostRun { at, characters: sent, mistakes }) }
   for done, mark in stretch {
     invariant total(self)
       == total(old self)
-        + done
-        + if is_lost_run {
-          sent.size - stretch[..done].filter_map(each => each.sent()).size
-        } else {
-          0
-        }
+        + alignment.mistakes_in(stretch[..done])
+        + if is_lost_run { mistakes - stretch[..done].count(each => is_uncaught(each)) } else { 0 }
 
     invariant @confusions
       == old @confusions
@@ -103,17 +100,50 @@ fn Diagnosis.add_stretch(edit self, stretch: [Mark], at: Size) -> Size {
         + if is_lost_run { [] } else { stretch[..done].filter_map(each => as_missed(each)) }
 
     match mark {
+      :correct(_) => {}
       :extra(typed) => @extra.push(typed)
       _ if is_lost_run => {}
       :dropped(character) => @dropped.push(character)
       :wrong(character, _) if is_missed(mark) => @dropped.push(character)
       :wrong(character, typed) => @confusions.push(Confusion { sent: character, typed })
-      :correct(_) => panic("a stretch has only mistakes")
     }
   }
 
   sent.size
 }
+
+// A stretch is a lost run if the learner didn't catch two sent characters in a row, and missed
+// either of them.
+fn fell_behind_in(stretch: [Mark]) -> Bool {
+  claim result == is_lost(stretch)
+
+  var previous: Size? = none
+  for at, mark in stretch {
+    invariant if previous is some(last) { last < at and stretch[last] is not :extra(_) }
+    invariant every i in 0..at {
+      stretch[i] is :extra(_) or (previous is some(last) and i <= last)
+    }
+
+    invariant every miss in 0..at {
+      every other in 0..at { not is_loss(stretch, miss, other) }
+    }
+
+    if mark is :extra(_) { continue }
+    if previous is some(last)
+        and is_uncaught(stretch[last])
+        and is_uncaught(mark)
+        and (is_missed(stretch[last]) or is_missed(mark)) {
+      prove is_loss(stretch, last, at) or is_loss(stretch, at, last)
+      return true
+    }
+
+    previous = at
+  }
+
+  false
+}
+
+fn is_uncaught(mark: Mark) -> Bool { mark is :dropped(_) | :wrong(_, _) }
 
 fn is_missed(mark: Mark) -> Bool {
   mark is :dropped(_) or (mark is :wrong(_, typed) and typed == placeholder)
@@ -124,22 +154,34 @@ spec fn is_in(marks: [Mark], confusion: Confusion) -> Bool {
 }
 
 spec fn total(diagnosis: Diagnosis) -> Int {
-  lost = diagnosis.lost_runs.sum(run => run.characters.size)
+  lost = diagnosis.lost_runs.sum(run => run.mistakes)
   diagnosis.confusions.size + lost + diagnosis.dropped.size + diagnosis.extra.size
 }
 
-// The mistakes between one correct character and the next. A stretch may be empty.
-spec fn stretches_in(marks: [Mark]) -> [[Mark]] {
+// The marks between one that ends a stretch and the next. A stretch may be empty.
+spec fn stretches_in(marks: [Mark]) -> [[Mark]] { stretches_before(marks, marks.size) }
+
+spec fn stretches_before(marks: [Mark], end: Int) -> [[Mark]] {
+  decreases end
+  require 0 <= end <= marks.size
   claim result.size >= 1
 
-  last = marks.last() else return [[]]
-  earlier = stretches_in(marks[..marks.size - 1])
-  if last is :correct(_) { return earlier + [[]] }
-  earlier[..earlier.size - 1] + [earlier[earlier.size - 1] + [last]]
+  if end == 0 { return [[]] }
+  earlier = stretches_before(marks, end - 1)
+  if ends_stretch(marks, end - 1) { return earlier + [[]] }
+  earlier[..earlier.size - 1] + [earlier[earlier.size - 1] + [marks[end - 1]]]
+}
+
+// It's correct, and it's beside another that is, or at an end of the line.
+spec fn ends_stretch(marks: [Mark], at: Int) -> Bool {
+  marks.get(at) is some(:correct(_))
+    and (marks.get(at - 1) is none | some(:correct(_))
+      or marks.get(at + 1) is none | some(:correct(_)))
 }
 
 spec fn Diagnosis.sorts(self, stretches: [[Mark]]) -> Bool {
-  @lost_runs.map(run => run.characters) == stretches.flat_map(stretch => lost_in(stretch))
+  @lost_runs.map(run => (run.characters, run.mistakes))
+      == stretches.flat_map(stretch => lost_in(stretch))
     and @confusions == stretches.flat_map(stretch => confused_in(stretch))
     and @dropped == stretches.flat_map(stretch => dropped_in(stretch))
 }
@@ -154,12 +196,19 @@ pub spec fn single_misses_of(marks: [Mark]) -> [Char] {
 }
 
 spec fn is_lost(stretch: [Mark]) -> Bool {
-  stretch.count(mark => mark is not :extra(_)) >= 2
-    and stretch.any(mark => as_missed(mark) is not none)
+  any miss in 0..stretch.size {
+    any other in 0..stretch.size { is_loss(stretch, miss, other) }
+  }
 }
 
-spec fn lost_in(stretch: [Mark]) -> [List<Char>] {
-  if is_lost(stretch) { [stretch.filter_map(mark => mark.sent())] } else { [] }
+spec fn lost_in(stretch: [Mark]) -> [(List<Char>, Int)] {
+  if not is_lost(stretch) { return [] }
+  [
+    (
+      stretch.filter_map(mark => mark.sent()),
+      stretch.count(mark => mark is :dropped(_) | :wrong(_, _)),
+    ),
+  ]
 }
 
 spec fn confused_in(stretch: [Mark]) -> [Confusion] {
@@ -176,20 +225,6 @@ spec fn as_confusion(mark: Mark) -> Confusion? {
 
 spec fn as_missed(mark: Mark) -> Char? {
   if mark is :dropped(sent) | :wrong(sent, '*') { sent } else { none }
-}
-
-spec fn is_clear_cut(marks: [Mark], confusion: Confusion) -> Bool {
-  any at in 0..marks.size {
-    as_confusion(marks[at]) == confusion and is_apart_from_misses(marks, at)
-  }
-}
-
-spec fn is_apart_from_misses(marks: [Mark], at: Int) -> Bool {
-  every miss in 0..marks.size {
-    if as_missed(marks[miss]) is not none {
-      any i in 0..marks.size { (at < i < miss or miss < i < at) and marks[i] is :correct(_) }
-    }
-  }
 }
 
 spec fn is_clear_of_losses(marks: [Mark], confusion: Confusion) -> Bool {
@@ -224,15 +259,28 @@ spec fn is_loss(marks: [Mark], miss: Int, other: Int) -> Bool {
     }
 }
 
-proof fn confusions_are_clear_cut(marks: [Mark], stretch: [Mark], end: Int) {
+proof fn confusions_are_clear_of_losses(marks: [Mark], stretch: [Mark], end: Int) {
   require stretch.size <= end <= marks.size and stretch == marks[end - stretch.size..end]
-  require stretch.size == end or marks[end - stretch.size - 1] is :correct(_)
-  require end == marks.size or marks[end] is :correct(_)
-  claim every confusion in confused_in(stretch) { is_clear_cut(marks, confusion) }
+  require stretch.size == end or ends_stretch(marks, end - stretch.size - 1)
+  require end == marks.size or ends_stretch(marks, end)
+  claim every confusion in confused_in(stretch) { is_clear_of_losses(marks, confusion) }
 
+  start = end - stretch.size
   if not is_lost(stretch) {
+    prove every miss in 0..marks.size {
+      every other in 0..marks.size {
+        if is_loss(marks, miss, other) and start <= miss < end {
+          is_loss(stretch, miss - start, other - start)
+        }
+      }
+    }
+
     prove every at in 0..stretch.size {
-      if as_confusion(stretch[at]) is some(confusion) { is_clear_cut(marks, confusion) }
+      if as_confusion(stretch[at]) is some(confusion) { is_apart_from_losses(marks, start + at) }
+    }
+
+    prove every at in 0..stretch.size {
+      if as_confusion(stretch[at]) is some(confusion) { is_clear_of_losses(marks, confusion) }
     }
   }
 }

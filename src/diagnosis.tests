@@ -2,7 +2,9 @@ fn diagnosed(sent: Str, typed: Str) -> Diagnosis {
   diagnose(alignment.align(sent.char_list(), typed.char_list()))
 }
 
-fn run(at: Size, text: Str) -> LostRun { LostRun { at, characters: text.char_list() } }
+fn run(at: Size, text: Str) -> LostRun {
+  LostRun { at, characters: text.char_list(), mistakes: text.size }
+}
 
 const s_as_h = Confusion { sent: 'S', typed: 'H' }
 
@@ -30,6 +32,18 @@ test "a guess that's right by chance doesn't end a lost run" {
   typed = each("ABXDIJ", "ABGXIJ", "ABDIJ", "ABXDYFIJ", "AB**E*GXIJ")
   found = diagnosed("ABCDEFGHIJ", typed)
   expect found.confusions.is_empty() and found.dropped.is_empty() and found.lost_runs.size == 1
+}
+
+test "a correct character in a lost run is no mistake, and two in a row end the run" {
+  expect diagnosed("ABCDEFGHIJ", "ABXDIJ")
+    == Diagnosis { lost_runs: [LostRun { ..run(2, "CDEFGH"), mistakes: 5 }] }
+  expect diagnosed("PSRISLON", "PHRION")
+    == Diagnosis { confusions: [s_as_h], lost_runs: [run(4, "SL")] }
+}
+
+test "mistakes with a correct character between them don't make a lost run" {
+  expect diagnosed("PARIS", "PRS") == Diagnosis { dropped: ['A', 'I'] }
+  expect diagnosed("PARIS", "PAIH") == Diagnosis { confusions: [s_as_h], dropped: ['R'] }
 }
 
 test "confusions and lost runs in one line are told apart" {

@@ -27,7 +27,7 @@ pub fn of_mark(mark: Mark) -> MarkView {
 }
 
 pub data ConfusionView is Json { sent: Text, typed: Text }
-pub data LostRunView is Json { at: Int, characters: Text }
+pub data LostRunView is Json { at: Int, characters: Text, mistakes: Int }
 
 pub data AttemptView is Json {
   at: Moment,
@@ -67,6 +67,7 @@ pub fn of_attempt(copied: Attempt) -> AttemptView {
     lost_runs: found.lost_runs.map(run => LostRunView {
       at: run.at,
       characters: text_of(run.characters),
+      mistakes: run.mistakes,
     }),
     dropped: text_of(found.dropped),
     extra: text_of(found.extra),

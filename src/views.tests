@@ -37,7 +37,7 @@ test "a result shows each kind of mistake in its own field" {
     mistakes: 6,
     passed: false,
     confusions: [ConfusionView { sent: "S", typed: "H" }],
-    lost_runs: [LostRunView { at: 3, characters: "DAY" }],
+    lost_runs: [LostRunView { at: 3, characters: "DAY", mistakes: 3 }],
     dropped: "N",
     extra: "E",
   }
