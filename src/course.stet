@@ -134,10 +134,8 @@ pub fn WordList.new(written: [Text], alphabet: Alphabet) -> WordList {
   known = alphabet.keys()
   var words = Set<Text>()
   for at, word in written {
-    characters = characters_in(word, known)
-    if unicode.words(word).size != 1 or characters.size > max_word_length {
-      fail invalid("words[{at}]", "must be one word of at most 30 characters")
-    }
+    characters = one_word(word, known)
+      else fail invalid("words[{at}]", "must be one word of at most 30 characters")
 
     if not characters.all(character => alphabet.has(character)) {
       fail invalid("words[{at}]", "has a character that isn't in the alphabet")
@@ -147,6 +145,15 @@ pub fn WordList.new(written: [Text], alphabet: Alphabet) -> WordList {
   }
 
   WordList { words: words.keys() }
+}
+
+fn one_word(text: Str, known: [Char]) -> List<Char>? {
+  [word] = unicode.words(text) else return none
+
+  // Unicode joins at most four characters, and reading a huge text would hold up other writers.
+  if word.char_count() > 4 * max_word_length { return none }
+  characters = characters_in(word, known)
+  if characters.size > max_word_length { none } else { characters }
 }
 
 fn invalid(field: Str, take reason: error.Sentence) -> error.Error {

@@ -79,6 +79,13 @@ test "a word list has each word once, in the alphabet's case" {
   expect WordList(["KM", bad], alphabet) fails error.Error { status: 400, .. }
 }
 
+test "a word's length is counted once its accents are joined" {
+  alphabet = draft([("K", "-.-"), ("ᾊ", "--")], "Kᾊ").to_course().alphabet
+  in_four_parts = unicode.nfd("ᾊ")
+  expect WordList([in_four_parts.repeat(30)], alphabet).words == ["ᾊ".repeat(30)]
+  expect WordList([in_four_parts.repeat(31)], alphabet) fails error.Error { status: 400, .. }
+}
+
 // Unicode joins or reorders many pairs of these, and some are what it joins others into.
 table Sign   | character: Char {
   e          | 'E'

@@ -73,6 +73,7 @@ def add_largest_course(admin):
         words = ["".join(rng.choices(characters[:2], k=30)) for _ in range(5000)]
         call(admin, "PUT", f"{course}/word-lists/{number}", {"words": words})
     call(admin, "PUT", f"{course}/word-lists/0", {"words": words + [characters[0]]}, 400)
+    call(admin, "PUT", f"{course}/word-lists/0", {"words": ["x" * 1_900_000]}, 400)
     call(admin, "PUT", f"{course}/word-lists/20", {"words": words}, 409)
     assert len(call(admin, "GET", f"{course}/word-lists/19")["words"]) == 5000
     return course
