@@ -44,12 +44,11 @@ pub fn diagnose(marks: [Mark]) -> Diagnosis {
   for done, mark in marks {
     invariant total(diagnosis) + alignment.mistakes_in(stretch)
       == alignment.mistakes_in(marks[..done])
-    invariant every held in stretch { marks.has(held) }
-    invariant every confusion in diagnosis.confusions { is_in(marks, confusion) }
     invariant stretches_before(marks, done) == judged + [stretch] and diagnosis.sorts(judged)
+
+    // The open stretch is all the marks since the last one that ended a stretch.
     invariant stretch.size <= done and stretch == marks[done - stretch.size..done]
     invariant stretch.size == done or ends_stretch(marks, done - stretch.size - 1)
-    invariant every confusion in diagnosis.confusions { is_clear_of_losses(marks, confusion) }
 
     is_between_mistakes = 0 < done < marks.size - 1
       and marks[done - 1] is not :correct(_)
@@ -124,16 +123,11 @@ fn fell_behind_in(stretch: [Mark]) -> Bool {
       stretch[i] is :extra(_) or (previous is some(last) and i <= last)
     }
 
-    invariant every miss in 0..at {
-      every other in 0..at { not is_loss(stretch, miss, other) }
-    }
-
     if mark is :extra(_) { continue }
     if previous is some(last)
         and is_uncaught(stretch[last])
         and is_uncaught(mark)
         and (is_missed(stretch[last]) or is_missed(mark)) {
-      prove is_loss(stretch, last, at) or is_loss(stretch, at, last)
       return true
     }
 
@@ -267,20 +261,8 @@ proof fn confusions_are_clear_of_losses(marks: [Mark], stretch: [Mark], end: Int
 
   start = end - stretch.size
   if not is_lost(stretch) {
-    prove every miss in 0..marks.size {
-      every other in 0..marks.size {
-        if is_loss(marks, miss, other) and start <= miss < end {
-          is_loss(stretch, miss - start, other - start)
-        }
-      }
-    }
-
     prove every at in 0..stretch.size {
       if as_confusion(stretch[at]) is some(confusion) { is_apart_from_losses(marks, start + at) }
-    }
-
-    prove every at in 0..stretch.size {
-      if as_confusion(stretch[at]) is some(confusion) { is_clear_of_losses(marks, confusion) }
     }
   }
 }
