@@ -2,7 +2,10 @@
 
 ## Open questions
 - **Who may join?** The spec says "members of a shortwave club" and nothing of admission. Anyone who
-  can reach the service may sign up as a learner. Only the admin appoints instructors.
+  can reach the service may sign up as a learner. Only the admin appoints instructors. So a stranger
+  who enrols keeps a course from being deleted until the admin removes them. Each account can also
+  hold about half a megabyte of memory in each course, and one address may make 600 accounts an
+  hour. The other way would be a club password, or an instructor's approval.
 - **Are instructors kept apart?** They aren't: it's one club, so each may edit every course and see
   every learner.
 - **What is "speed"?** Characters always sound at one speed, and only the gaps between them change
@@ -57,7 +60,10 @@
   character is weak if it was missed at least twice and over a tenth of the time, outside lost runs.
   A confusion is listed once it has happened twice.
 - A copy of anything but the open exercise gets 409 `not_open`. A retry with the same
-  `idempotency-key` header gets the first reply.
+  `idempotency-key` header gets the first reply, for a day, even if the learner has since left the
+  course. If that reply was too large to keep, as with 1,500 marks, it gets 409 `already_done`.
+- The admin may delete their own account. Starting the server with another `ADMIN_NAME` makes a new
+  admin, and starting it with the same one doesn't.
 - An alphabet's entries are single Unicode characters with different codes, so a prosign needs a
   stand-in such as `=`. `*` can't be one. The teaching order may leave some out.
 - A revised course's speeds apply only to those who enrol later, its teaching order to each learner's

@@ -83,8 +83,9 @@ passes on the real caller and text, and the JSON that it writes, are only tested
    - Proved, from the typed text, in any case and with any spaces, to the saved marks and the reply's
      marks and count: if a copy only leaves characters out, each is one mistake and all the others
      are correct. For any copy, the marks cover the whole exercise with the fewest mistakes.
-   - Only tested: reading a text that has characters that weren't sent, such as `*` or an accent, and
-     choosing between equally good alignments (against a search of them all).
+   - Only tested: reading a text whose capitals aren't all characters that were sent, as with `*`, an
+     accent, ガ for its two parts or ß for ẞ, and choosing between equally good alignments (against a
+     search of them all). Turkish İ has to be typed as a capital.
 2. **A learner only hears what they've been introduced to.**
    - Proved: a saved exercise has only the learner's characters, and a new one is its `focus`. Its
      tones and silences spell exactly those characters' codes. Whichever route changes the data, a
