@@ -60,10 +60,14 @@ test "of two characters typed for one, the first is the confusion" {
 }
 
 test "nothing beside a dropped character is a confusion" (before: List<Mark>, after: List<Mark>) {
-  beside: Mark = :wrong('\u{10fffd}', '\u{10fffc}')
+  // A character that's nowhere else in the line, so any confusion of it comes from this mark.
+  var number: u32 = 0x100
+  while (before + after).any(mark => mark.sent() == Char.of(number)) { number += 1 }
+  unique_sent = Char.of(number) else panic("the line is short")
+  beside: Mark = :wrong(unique_sent, 'X')
   middle: List<Mark> = each([beside, :dropped('K')], [:dropped('K'), beside])
   confusions = diagnose(before + middle + after).confusions
-  expect not confusions.has(Confusion { sent: '\u{10fffd}', typed: '\u{10fffc}' })
+  expect not confusions.has(Confusion { sent: unique_sent, typed: 'X' })
 }
 
 test "a lost run says where it was in the line" (marks: List<Mark>) {
