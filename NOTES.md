@@ -1,30 +1,7 @@
 # Notes
 
 ## Open questions
-- **Who may join?** The spec says "members of a shortwave club" and nothing of admission. Anyone who
-  can reach the service may sign up as a learner. Only the admin appoints instructors. So a stranger
-  who enrols keeps a course from being deleted until the admin removes them. Each account can also
-  hold about half a megabyte of memory in each course, and one address may make 600 accounts an
-  hour. The other way would be a club password, or an instructor's approval.
-- **Are instructors kept apart?** They aren't: it's one club, so each may edit every course and see
-  every learner.
-- **What is "speed"?** Characters always sound at one speed, and only the gaps between them change
-  (Farnsworth spacing). So tightening the spacing is the rise in speed that never comes together
-  with a new character.
-- **How is a wrong code corrected once a learner has met it?** It can't be while they're enrolled,
-  since they'd hear a sound that was never introduced. The instructor makes a new course, or they
-  leave this one first. The other way would be a step that introduces the character again.
-- **How readily is a guess taken for a confusion?** A copy doesn't say which characters were guesses,
-  so rule 5 can fail for someone who guesses. If 10 characters are lost and 7 guessed, a false
-  confusion shows in about 50% of copies with 2 characters learned, 30% with 5 and 10% with 12.
-  Ending a lost run at three correct in a row, and not two, would make that 35%, 8% and 2%, but more
-  real confusions would slow a learner down instead of being drilled. The opposite happens too: with
-  2 characters, someone who mixes up 15% and misses none is shown a lost run in a fifth of copies.
-  To tell these apart, a client would have to send the time of each key.
-- **Is a space a character?** No. Spaces in a copy are ignored, or a dropped one-letter word would
-  be two mistakes.
-- **Will a course be in Turkish?** A typed `i` is always `I`, so an alphabet's `İ` has to be typed as
-  a capital. The other way would be for a course to name its language.
+None.
 
 ## Rules that always hold
 1. If I drop one character, that's one mistake, and the rest of my line is still right.
@@ -36,12 +13,24 @@
 6. Each exercise is marked once, and a copy that was acknowledged is never lost.
 7. Only I and the instructors see my results, only I change them, and only instructors change a
    course.
+8. While one of my characters is shaky, I never get a new character, tighter spacing or `review`,
+   and only copying it correctly makes it stop being shaky.
+9. Nothing in a lost run ever makes a character shaky.
+10. A copy whose only mistakes are misses of one character never slows me down.
 
 ## Other rules
 - A lost run needs two sent characters in a row that weren't caught, at least one of them missed. It
   takes in the mistakes on either side, as far as two correct characters in a row. Each character
   in it that's wrong or missed is one of its `mistakes`, and guesses in it aren't confusions.
+- A stretch whose only mistakes are misses (left out or `*`) of one and the same character isn't a
+  lost run. Those are single misses. An extra character is another mistake, so with one it's a run.
 - Outside a lost run, wrong characters in a row are each a confusion.
+- A copy doesn't say which characters were guesses, so rule 5 can fail for someone who guesses. If 10
+  characters are lost and 7 guessed, a false confusion shows in about 50% of copies with 2 characters
+  learned, 30% with 5 and 10% with 12. The opposite happens too: with 2 characters, someone who mixes
+  up 15% and misses none is shown a lost run in a fifth of copies.
+- A space isn't a character, and those in a copy are ignored. A typed `i` is always `I`, so an
+  alphabet's `İ` has to be typed as a capital.
 - Where a copy can be read in several ways, it gets the fewest mistakes, then the most correct
   characters, then the fewest unbroken stretches of mistakes. So two swapped characters are one extra
   and one dropped.
@@ -50,10 +39,27 @@
   order. Then the two are read apart, even if the keyboard has joined them, as it does in ガ.
 - A confusion counts toward a drill in either direction, but only once both characters have been
   introduced. Passing a drill clears that pair's count.
+- Each time a character is sent outside a lost run is a hearing of it, which is missed if it was left
+  out, typed as `*` or confused. A learner's last 20 hearings of each character are remembered, even
+  once their copies aren't, until the learner leaves the course. Someone who enrolled before hearings
+  were remembered starts with those in their kept copies.
+- A character is shaky while at least five of those hearings were missed. The shakiest has the most
+  misses, and on a tie it's the one introduced first. A copy's hearings count before its next step is
+  chosen.
+- A failed copy fell behind if its mistakes in lost runs, leaving out those where the shakiest
+  character was sent, are at least half of all its mistakes.
+- Unless the learner fell behind or a drill is due, the shakiest character is relearned, at the same
+  speed, even after a pass. That exercise has exactly 20 of it and 30 of the learner's others.
+- A learner needs help while some shaky character was in the `focus` of at least three `relearn` or
+  `drill` exercises among their kept copies.
+- A course's list of characters counts only its present learners. The character that's shaky for most
+  of them comes first, and ties go by Unicode order.
 - A learner starts with the first two characters of the teaching order. An exercise has 50
   characters, or enough whole words to reach 50, and never expires.
 - Words are sent only if at least five can be spelled with the learner's characters. Otherwise it's
   groups.
+- Characters always sound at one speed, and only the gaps between them change (Farnsworth spacing).
+  So tighter spacing is the rise in speed that never comes together with a new character.
 - Speeds are 3 to 80 wpm, and a course's are 20 and 8 unless it gives others. At 3 wpm, falling behind
   gives `repeat` with groups of three.
 - Only a learner's last 20 copies in each course are kept, and sticking points come from those. A
@@ -62,13 +68,19 @@
 - A copy of anything but the open exercise gets 409 `not_open`. A retry with the same
   `idempotency-key` header gets the first reply, for a day, even if the learner has since left the
   course. If that reply was too large to keep, as with 1,500 marks, it gets 409 `already_done`.
+- Anyone who can reach the service may sign up as a learner, and only the admin appoints instructors.
+  So a stranger who enrols keeps a course from being deleted until the admin removes them. Each
+  account can hold about half a megabyte of memory in each course, and one address may make 600
+  accounts an hour.
+- It's one club, so each instructor may edit every course and see every learner.
 - The admin may delete their own account. Starting the server with another `ADMIN_NAME` makes a new
   admin, and starting it with the same one doesn't.
 - An alphabet's entries are single Unicode characters with different codes, so a prosign needs a
   stand-in such as `=`. `*` can't be one. The teaching order may leave some out.
 - A revised course's speeds apply only to those who enrol later, its teaching order to each learner's
   next new character, and its codes at once. A revision that changes the code of a character that
-  any of its present learners has been introduced to is refused (409).
+  any of its present learners has been introduced to is refused (409). To correct such a code, the
+  instructor makes a new course, or those learners leave this one first.
 - While a course has learners, neither it nor any of its characters can be removed (409).
 - A word list is refused whole if a word has a character that's outside the alphabet.
 - The limits are 200 courses, 200 characters in an alphabet, 12 dots and dashes in a code, 100
