@@ -112,10 +112,12 @@ fn Diagnosis.add_stretch(edit self, stretch: [Mark], at: Size) -> Size {
 }
 
 // A stretch is a lost run if the learner didn't catch two sent characters in a row, and missed
-// either of them.
+// either of them. But if all that went wrong is that one character was missed, the trouble is with
+// that character, and not with the pace.
 fn fell_behind_in(stretch: [Mark]) -> Bool {
   claim result == is_lost(stretch)
 
+  if misses_one_character(stretch) { return false }
   var previous: Size? = none
   for at, mark in stretch {
     invariant if previous is some(last) { last < at and stretch[last] is not :extra(_) }
@@ -135,6 +137,11 @@ fn fell_behind_in(stretch: [Mark]) -> Bool {
   }
 
   false
+}
+
+fn misses_one_character(stretch: [Mark]) -> Bool {
+  first = stretch.first_where(mark => is_missed(mark)) else return false
+  stretch.all(mark => mark is :correct(_) or (is_missed(mark) and mark.sent() == first.sent()))
 }
 
 fn is_uncaught(mark: Mark) -> Bool { mark is :dropped(_) | :wrong(_, _) }
@@ -191,8 +198,15 @@ pub spec fn single_misses_of(marks: [Mark]) -> [Char] {
 
 spec fn is_lost(stretch: [Mark]) -> Bool {
   any miss in 0..stretch.size {
-    any other in 0..stretch.size { is_loss(stretch, miss, other) }
+    (any other in 0..stretch.size { is_loss(stretch, miss, other) })
+      and as_missed(stretch[miss]) is some(character)
+      and not only_misses_of(stretch, character)
   }
+}
+
+// Each mistake is that this character was left out or typed as `*`.
+pub spec fn only_misses_of(marks: [Mark], character: Char) -> Bool {
+  every mark in marks { mark is :correct(_) or as_missed(mark) == character }
 }
 
 spec fn lost_in(stretch: [Mark]) -> [(List<Char>, Int)] {

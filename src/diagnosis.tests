@@ -23,6 +23,20 @@ test "two or more missed characters in a row are a lost run" {
   expect diagnosed("PARIS", "") == Diagnosis { lost_runs: [run(0, "PARIS")] }
 }
 
+test "misses of one and the same character are single misses, however many are in a row" {
+  expect diagnosed("HAJJIS", each("HAIS", "HA**IS", "HA*IS")) == Diagnosis { dropped: ['J', 'J'] }
+  expect diagnosed("JJAJIS", "AIS") == Diagnosis { dropped: ['J', 'J', 'J'] }
+  expect diagnosed("JJHAKK", "HA") == Diagnosis { dropped: ['J', 'J', 'K', 'K'] }
+}
+
+test "with any other mistake in their stretch, they're a lost run" {
+  expect diagnosed("HAJJIS", "HAS") == Diagnosis { lost_runs: [run(2, "JJI")] }
+  expect diagnosed("HAJJIS", "HA*XIS") == Diagnosis { lost_runs: [run(2, "JJ")] }
+  expect diagnosed("HAJJIS", "HA***IS") == Diagnosis { lost_runs: [run(2, "JJ")], extra: ['*'] }
+  expect diagnosed("HAJJIS", "HAI")
+    == Diagnosis { lost_runs: [LostRun { ..run(2, "JJIS"), mistakes: 3 }] }
+}
+
 test "a guess in the middle of a lost run isn't a confusion" {
   expect diagnosed("PARISLONDON", "PAXNDON") == Diagnosis { lost_runs: [run(2, "RISLO")] }
 }
