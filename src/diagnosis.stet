@@ -50,10 +50,7 @@ pub fn diagnose(marks: [Mark]) -> Diagnosis {
     invariant stretch.size <= done and stretch == marks[done - stretch.size..done]
     invariant stretch.size == done or ends_stretch(marks, done - stretch.size - 1)
 
-    is_between_mistakes = 0 < done < marks.size - 1
-      and marks[done - 1] is not :correct(_)
-      and marks[done + 1] is not :correct(_)
-    if mark is :correct(_) and not is_between_mistakes {
+    if is_between_stretches(marks, done) {
       proof confusions_are_clear_of_losses(marks, stretch, done)
       spec judged = judged + [stretch]
       at += diagnosis.add_stretch(stretch, at) + 1
@@ -66,6 +63,29 @@ pub fn diagnose(marks: [Mark]) -> Diagnosis {
   proof confusions_are_clear_of_losses(marks, stretch, marks.size)
   _ = diagnosis.add_stretch(stretch, at)
   diagnosis
+}
+
+// Returns the marks that are in no lost run, in the order sent.
+pub fn outside_lost_runs(marks: [Mark]) -> List<Mark> {
+  var outside = List<Mark>(), start: Size = 0
+  for done, mark in marks {
+    if not is_between_stretches(marks, done) { continue }
+    if not fell_behind_in(marks[start..done]) { outside.extend(marks[start..done]) }
+    outside.push(mark)
+    start = done + 1
+  }
+
+  if not fell_behind_in(marks[start..]) { outside.extend(marks[start..]) }
+  outside
+}
+
+fn is_between_stretches(marks: [Mark], at: Size) -> Bool {
+  require at < marks.size
+
+  is_between_mistakes = 0 < at < marks.size - 1
+    and marks[at - 1] is not :correct(_)
+    and marks[at + 1] is not :correct(_)
+  marks[at] is :correct(_) and not is_between_mistakes
 }
 
 // Whatever the learner typed in a lost run can't be matched to one of its characters with any

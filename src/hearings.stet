@@ -1,0 +1,45 @@
+// How a learner has lately fared with each character.
+import server/store
+import ./alignment { Mark }
+import ./attempt { Attempt }
+import ./diagnosis
+
+const hearings_kept = 20
+const misses_when_shaky = 5
+
+type Hearing = caught | missed
+
+// Each character's latest hearings, oldest first.
+pub type Hearings { latest: Map<Char, List<Hearing>> = Map() }
+
+pub Hearings is store.Row, Equal
+
+pub fn Hearings.of(copies: [Attempt]) -> Hearings {
+  var hearings = Hearings {}
+  for copied in copies { hearings.add_copy(copied.marks) }
+  hearings
+}
+
+// A lost run says nothing about the characters that were in it, so they don't count as heard.
+pub fn Hearings.add_copy(edit self, marks: [Mark]) {
+  for mark in diagnosis.outside_lost_runs(marks) {
+    character = mark.sent() else continue
+    edit of_character = @latest.get_or_insert(character, [])
+    of_character.push(if mark is :correct(_) { :caught } else { :missed })
+    if of_character.size > hearings_kept { _ = of_character.remove(0) }
+  }
+}
+
+pub fn Hearings.heard(self, character: Char) -> Size { @latest.get(character)?.size else 0 }
+
+pub fn Hearings.missed(self, character: Char) -> Size {
+  of_character = @latest.get(character) else return 0
+  of_character.count(hearing => hearing is :missed)
+}
+
+pub fn Hearings.is_shaky(self, character: Char) -> Bool { @missed(character) >= misses_when_shaky }
+
+// Returns the shaky ones, with the most missed first. A tie keeps their order in `introduced`.
+pub fn Hearings.shaky(self, introduced: [Char]) -> List<Char> {
+  introduced.filter(character => @is_shaky(character)).sorted_by(character => -@missed(character))
+}

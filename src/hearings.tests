@@ -1,0 +1,69 @@
+import ./samples { copy_short_by, copy_with, perfect_copy }
+
+fn Hearings.tally(self, character: Char) -> (Int, Int) { (@heard(character), @missed(character)) }
+
+test "a character is missed if it's left out, typed as `*` or confused, and is shaky at five" {
+  typed = each("", "*", "X")
+  (four, five) =
+    (Hearings.of([copy_with([("S", typed, 4)])]), Hearings.of([copy_with([("S", typed, 5)])]))
+  expect four.tally('S') == (10, 4) and not four.is_shaky('S')
+  expect five.tally('S') == (10, 5) and five.is_shaky('S')
+  expect five.tally('K') == (10, 0) and five.tally('X') == (0, 0)
+}
+
+test "only the last twenty hearings count, in the order sent" {
+  (missed_early, half_a_line) = (copy_with([("S", "", 6)]), copy_short_by(25))
+  expect Hearings.of([missed_early, perfect_copy()]).tally('S') == (20, 6)
+  expect Hearings.of([missed_early, perfect_copy(), half_a_line]).tally('S') == (20, 1)
+}
+
+test "nothing in a lost run is a hearing, even if it's correct" {
+  expect Hearings.of([copy_short_by(50)]) == Hearings {}
+  var hearings = Hearings {}
+  hearings.add_copy(alignment.align("ABCDEFGHIJ".char_list(), "ABXDIJ".char_list()))
+  expect "ABCDEFGHIJ".char_list().map(it => hearings.heard(it)) == [1, 1, 0, 0, 0, 0, 0, 0, 1, 1]
+}
+
+test "the shakiest has the most misses, and on a tie it's the one introduced first" {
+  hearings = Hearings.of([
+    copy_with([("K", "", 5)]),
+    copy_with([("M", "X", 5), ("R", "X", 4), ("S", "X", 6)]),
+  ])
+  expect hearings.shaky("KMRSH".char_list()) == ['S', 'K', 'M']
+  expect hearings.shaky("HSRMK".char_list()) == ['S', 'M', 'K']
+}
+
+type Letter = k | m
+type Catch = right | left_out | starred | guessed | with_an_extra
+
+// The model goes by where the lost runs are said to be, and forgets nothing.
+test "the hearings agree with a list of all that was sent" (copies: List<List<(Letter, Catch)>>) {
+  var hearings = Hearings {}, history = List<Mark>()
+  for _ in 0..3 {
+    for steps in copies {
+      marks =
+        steps.flat_map(((letter, how)) => marks_for(if letter is :k { 'K' } else { 'M' }, how))
+      hearings.add_copy(marks)
+      runs = diagnosis.diagnose(marks).lost_runs
+      for at, mark in marks.filter(it => it is not :extra(_)) {
+        if not runs.any(run => run.at <= at < run.at + run.characters.size) { history.push(mark) }
+      }
+
+      for character in "KM".chars {
+        own = history.filter(it => it.sent() == character)
+        latest = own.last_items(20)
+        expect hearings.tally(character) == (latest.size, latest.count(it => it is not :correct(_)))
+      }
+    }
+  }
+}
+
+fn marks_for(sent: Char, how: Catch) -> List<Mark> {
+  match how {
+    :right => [:correct(sent)]
+    :left_out => [:dropped(sent)]
+    :starred => [:wrong(sent, '*')]
+    :guessed => [:wrong(sent, 'X')]
+    :with_an_extra => [:correct(sent), :extra('K')]
+  }
+}
