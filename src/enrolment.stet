@@ -5,6 +5,7 @@ import ./attempt { Attempt }
 import ./coach { Level, Step }
 import ./course { Course }
 import ./exercise { Exercise }
+import ./hearings { Hearings }
 import ./sticking_points
 
 const copies_kept = 20
@@ -16,11 +17,34 @@ pub type Enrolment {
   pub readonly exercise: Exercise,
   pub readonly recent: List<Attempt> = [],  // oldest first
   pub readonly copy_count: Int = 0,
+  pub readonly hearings: Hearings,  // These outlast the copies that they came from.
 }
   // allow(slow-guard): An exercise is one line long, and an alphabet has at most 200 characters.
   claim @exercise.uses_only(@level.characters)
 
-pub Enrolment is store.Row, Equal
+pub Enrolment is Equal
+
+pub Enrolment is store.Row {
+  version = 2
+  fn upgrade(take old: EnrolmentV1) -> Enrolment {
+    hearings = Hearings.of(old.recent)
+    EnrolmentV1 { level, exercise_id, exercise: open, recent, copy_count } = take old
+    Enrolment { level, exercise_id, exercise: open, recent, copy_count, hearings }
+  }
+}
+
+// An enrolment as it was saved before hearings were remembered.
+type EnrolmentV1 {
+  level: Level,
+  exercise_id: Text,
+  exercise: Exercise,
+  recent: List<Attempt> = [],
+  copy_count: Int = 0,
+}
+  // allow(slow-guard): It's as short as an Enrolment's.
+  claim @exercise.uses_only(@level.characters)
+
+pub EnrolmentV1 is store.Row
 
 pub fn Enrolment.new(taught: Course, exercise_id: Str, edit rng: Rng) -> Enrolment {
   // A learner is introduced to a character by hearing it alone, as part of an exercise's focus.
@@ -29,7 +53,7 @@ pub fn Enrolment.new(taught: Course, exercise_id: Str, edit rng: Rng) -> Enrolme
 
   level = coach.first_level(taught)
   first = exercise.of_groups(:groups, level.characters, level.characters, edit rng)
-  Enrolment { level, exercise_id, exercise: first }
+  Enrolment { level, exercise_id, exercise: first, hearings: Hearings.of([]) }
 }
 
 pub data Outcome { attempt: Attempt, step: Step }
@@ -77,6 +101,7 @@ pub fn Enrolment.submit(
   @recent.push(copied)
   if @recent.size > copies_kept { @recent.remove(0) }
   @copy_count += 1
+  @hearings.add_copy(copied.marks)
 
   step = coach.next_step(@level, taught.teaching_order, @recent)
   @level.apply(step)

@@ -67,7 +67,7 @@ fn enrolled(name: Str, path: Str) -> TestClient {
 
 data Tone is json.Json { tone_ms: Int, silence_ms: Int }
 
-const ear: [(Str, Str)] = [("-.-", "K"), ("--", "M"), ("...", "S"), ("....", "H")]
+const ear: [(Str, Str)] = [("-.-", "K"), ("--", "M"), ("...", "S"), ("....", "H"), ("..-", "U")]
 
 // Decodes an exercise at 20 words a minute from its durations alone, as a learner has to.
 fn hear(issued: Reply) -> Text {
@@ -403,6 +403,54 @@ test "instructors see each learner's sticking points, and learners see only thei
     expect ann.delete("/me").status() == 204
     expect elmer.get(anns_page).status() == 404
     expect elmer.get("{path}/learners").int_at("learners.size") == 1
+  })
+}
+
+const koch_course: Str = embed "../samples/koch.json"
+
+fn leave_out_k(learner: TestClient, path: Str) -> Reply {
+  practice_once(learner, path, heard => heard.replace("K", ""))
+}
+
+fn report_card(learner: TestClient, path: Str) -> Text {
+  learner.get("{path}/progress").json_at("report_card")
+}
+
+const card_without_k: Str = `[{"character":"K","heard":20,"missed":20,"shaky":true},{"character":"M","heard":20,"missed":0,"shaky":false}]`
+const blank_card: Str = `[{"character":"K","heard":0,"missed":0,"shaky":false},{"character":"M","heard":0,"missed":0,"shaky":false}]`
+
+test "a character that's always left out is shaky, as the learner and instructors see" {
+  with_server(() => {
+    (path, elmer) = (add_course(koch_course), log_in("elmer"))
+    ann = enrolled("ann", path)
+    expect ann.get("{path}/progress").text_at("learner.shaky") == ""
+    marked = leave_out_k(ann, path)
+    expect marked.int_at("result.lost_runs.size") == 0
+    expect marked.text_at("result.dropped") == "K".repeat(marked.text_at("result.sent").count("K"))
+
+    own = ann.get("{path}/progress")
+    expect own.json_at("report_card") == card_without_k and own.text_at("learner.shaky") == "K"
+    expect elmer.get("{path}/learners/{own.text_at("learner.id")}").body == own.body
+    expect elmer.get("{path}/learners").json_at("learners.0") == own.json_at("learner")
+  })
+}
+
+test "hearings outlast their copies and a restart, but not leaving the course" {
+  with_server(() => {
+    path = add_course(koch_course)
+    ann = enrolled("ann", path)
+    _ = leave_out_k(ann, path)
+    for _ in 0..21 { expect practice_once(ann, path, _ => "").status() == 200 }
+    kill()
+    start([])
+    expect report_card(ann, path) == card_without_k
+    expect ann.get("{path}/progress").text_at("recent.19.typed") == ""
+
+    expect ann.delete("{path}/enrolment").status() == 204
+    expect ann.post("{path}/enrolment", "").status() == 201
+    expect report_card(ann, path) == blank_card
+    expect practice_once(ann, path, _ => "").text_at("next.action") == "widen_spacing"
+    expect report_card(ann, path) == blank_card
   })
 }
 

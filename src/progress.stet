@@ -35,10 +35,17 @@ pub data Standing is Json {
   effective_wpm: Int,
   copies: Int,
   last_copy_at: Moment?,
+  shaky: Text,
   sticking_points: StickingPointsView,
 }
 
-pub data Progress is Json { learner: Standing, recent: List<AttemptView> }
+pub data CardEntry is Json { character: Text, heard: Int, missed: Int, shaky: Bool }
+
+pub data Progress is Json {
+  learner: Standing,
+  report_card: List<CardEntry>,
+  recent: List<AttemptView>,
+}
 
 // Returns none for a member who has just left, and whose results are about to be deleted.
 fn standing(member: members.Member?, enrolled: Enrolment) -> Standing? {
@@ -52,6 +59,7 @@ fn standing(member: members.Member?, enrolled: Enrolment) -> Standing? {
     effective_wpm: enrolled.level.pace.effective_wpm,
     copies: enrolled.copy_count,
     last_copy_at: enrolled.recent.last()?.at,
+    shaky: course.text_of(enrolled.hearings.shaky(enrolled.level.characters)),
     sticking_points: StickingPointsView {
       weak_characters: found.weak_characters.map(it => {
         WeakCharacter { character: "{it.character}", heard: it.heard, missed: it.missed }
@@ -67,7 +75,14 @@ fn standing(member: members.Member?, enrolled: Enrolment) -> Standing? {
 
 fn progress(member: members.Member?, enrolled: Enrolment) -> Progress {
   recent = enrolled.recent.reversed().map(copied => views.of_attempt(copied))
-  Progress { learner: error.found(standing(member, enrolled)), recent }
+  report_card = enrolled.level.characters.map(character => CardEntry {
+    character: "{character}",
+    heard: enrolled.hearings.heard(character),
+    missed: enrolled.hearings.missed(character),
+    shaky: enrolled.hearings.is_shaky(character),
+  })
+
+  Progress { learner: error.found(standing(member, enrolled)), report_card, recent }
 }
 
 fn show_own(caller: SignedIn<Text>, request: Request, course_id: Str) -> Progress {
