@@ -1,6 +1,7 @@
 // Decides what a learner does next.
 import ./attempt { Attempt }
 import ./course { Course, first_lesson_size }
+import ./hearings { Hearings }
 import ./morse { Pace, slowest_wpm }
 import ./diagnosis
 
@@ -30,12 +31,14 @@ pub type Step =
   | tighten_spacing
   | widen_spacing
   | drill(Pair)
+  | relearn(Char)
   | repeat
-  | resume  // Back to ordinary groups, after passing a drill or short groups.
+  | resume  // Back to ordinary groups, after passing a drill, a relearning or short groups.
   | review  // There's nothing left to add or tighten.
 
-// `recent` has the learner's latest copies, and ends with the one that was just marked.
-pub fn next_step(level: Level, teaching_order: [Char], recent: [Attempt]) -> Step {
+// `recent` has the learner's latest copies, and ends with the one that was just marked. That
+// one is already in `heard`.
+pub fn next_step(level: Level, teaching_order: [Char], recent: [Attempt], heard: Hearings) -> Step {
   require not recent.is_empty()
   claim if result is :add_character(_) | :tighten_spacing { recent[recent.size - 1].is_passed() }
   claim if result is :add_character(new) {
@@ -45,6 +48,8 @@ pub fn next_step(level: Level, teaching_order: [Char], recent: [Attempt]) -> Ste
   claim if result is :drill(pair) {
     level.characters.has(pair.first) and level.characters.has(pair.second)
   }
+
+  claim if result is :relearn(shaky) { level.characters.has(shaky) }
 
   // Nothing in a lost run counts toward a drill, and falling behind only ever slows things down.
   claim if result is :drill(pair) { times_confused(recent.last_items(5), pair) >= 3 }
@@ -57,8 +62,9 @@ pub fn next_step(level: Level, teaching_order: [Char], recent: [Attempt]) -> Ste
   }
 
   if pair_to_drill(level, recent) is some(pair) { return :drill(pair) }
+  if heard.shakiest(level.characters) is some(shaky) { return :relearn(shaky) }
   if not latest.is_passed() { return :repeat }
-  if latest.exercise.kind is :random(:drill | :short_groups) { return :resume }
+  if latest.exercise.kind is :random(:drill | :relearn | :short_groups) { return :resume }
   promotion(level, teaching_order, kept_up: latest.diagnosis().lost_runs.is_empty())
 }
 
@@ -134,7 +140,7 @@ pub fn Level.allows(self, step: Step) -> Bool {
   match step {
     :tighten_spacing => @pace.effective_wpm < @pace.character_wpm
     :widen_spacing => @pace.effective_wpm > slowest_wpm
-    :add_character(_) | :drill(_) | :repeat | :resume | :review => true
+    :add_character(_) | :drill(_) | :relearn(_) | :repeat | :resume | :review => true
   }
 }
 
@@ -155,7 +161,7 @@ pub fn Level.apply(edit self, step: Step) {
       @is_tightened_since_new_character = true
     }
     :widen_spacing => @pace.effective_wpm -= 1
-    :drill(_) | :repeat | :resume | :review => {}
+    :drill(_) | :relearn(_) | :repeat | :resume | :review => {}
   }
 }
 

@@ -1,4 +1,4 @@
-import ./samples { as_drill, copy_short_by, copy_with, perfect_copy }
+import ./samples { as_drill, copy_short_by, copy_with, perfect_copy, restyled }
 
 const h_and_s = Pair { first: 'H', second: 'S' }
 
@@ -6,12 +6,21 @@ fn level_at(effective_wpm: morse.Wpm) -> Level {
   Level { characters: "KMRSH".char_list(), pace: Pace { character_wpm: 20, effective_wpm } }
 }
 
-fn step_after(recent: [Attempt]) -> Step { next_step(level_at(8), "KMRSHUA".char_list(), recent) }
+// The step for someone who has no shaky character, whatever their copies are like.
+fn steady_step(level: Level, teaching_order: Str, recent: [Attempt]) -> Step {
+  next_step(level, teaching_order.char_list(), recent, Hearings.of([]))
+}
+
+fn step_after(recent: [Attempt]) -> Step { steady_step(level_at(8), "KMRSHUA", recent) }
+
+fn step_after_hearing(recent: [Attempt]) -> Step {
+  next_step(level_at(8), "KMRSHUA".char_list(), recent, Hearings.of(recent))
+}
 
 test "good copies tighten the spacing and add characters in turn, until neither is left" {
   var level = level_at(16), steps = List<Step>()
   for _ in 0..7 {
-    step = next_step(level, "KMRSHUA".char_list(), [perfect_copy()])
+    step = steady_step(level, "KMRSHUA", [perfect_copy()])
     level.apply(step)
     steps.push(step)
   }
@@ -29,7 +38,7 @@ test "five mistakes in fifty pass, and six don't" {
 
 test "a pass with a lost run never tightens the spacing" {
   expect step_after([copy_short_by(2)]) == :add_character('U')
-  expect next_step(level_at(8), "KMRSH".char_list(), [copy_short_by(2)]) == :repeat
+  expect steady_step(level_at(8), "KMRSH", [copy_short_by(2)]) == :repeat
 }
 
 test "falling behind widens the spacing, as far as it goes" {
@@ -38,7 +47,7 @@ test "falling behind widens the spacing, as far as it goes" {
   var level = level_at(4)
   level.apply(:widen_spacing)
   expect level == level_at(3)
-  expect next_step(level_at(3), "KMRSH".char_list(), [copy_short_by(6)]) == :repeat
+  expect steady_step(level_at(3), "KMRSH", [copy_short_by(6)]) == :repeat
 }
 
 test "three confusions of a pair in five copies are drilled, even if each copy passed" {
@@ -65,4 +74,22 @@ test "a drill goes on until it's passed, and passing it earns no promotion" {
 
 test "a character that hasn't been introduced is never drilled" {
   expect step_after([copy_with([("S", "U", 6)])]) == :repeat
+}
+
+test "the shakiest character is relearned, whether the copy passed or not" {
+  expect step_after_hearing([copy_with([("K", "", 4)])]) == :tighten_spacing
+  expect step_after_hearing([copy_with([("K", "", each(5, 6))])]) == :relearn('K')
+  expect step_after_hearing([copy_with([("K", "", 5)]), perfect_copy()]) == :relearn('K')
+  expect step_after_hearing([copy_with([("K", "U", 5), ("S", "U", 6)])]) == :relearn('S')
+}
+
+test "falling behind and a drill both come before relearning" {
+  expect step_after_hearing([copy_with([("K", "", 5)]), copy_short_by(50)]) == :widen_spacing
+  expect step_after_hearing([copy_with([("S", "H", 6)])]) == :drill(h_and_s)
+}
+
+test "passing a relearning earns no promotion, and failing it is repeated" {
+  expect step_after_hearing([restyled(perfect_copy(), :relearn, "K")]) == :resume
+  failed = copy_with([("K", "U", 3), ("S", "U", 3)])
+  expect step_after_hearing([restyled(failed, :relearn, "K")]) == :repeat
 }

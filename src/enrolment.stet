@@ -103,7 +103,7 @@ pub fn Enrolment.submit(
   @copy_count += 1
   @hearings.add_copy(copied.marks)
 
-  step = coach.next_step(@level, taught.teaching_order, @recent)
+  step = coach.next_step(@level, taught.teaching_order, @recent, @hearings)
   @level.apply(step)
   @exercise = next_exercise(step, @level.characters, @recent, vocabulary, edit rng)
   @exercise_id = next_id
@@ -138,11 +138,16 @@ fn next_exercise(
 ) -> Exercise {
   require not known.is_empty() and not recent.is_empty()
   proved require if step is :drill(pair) { known.has(pair.first) and known.has(pair.second) }
+  proved require if step is :relearn(shaky) { known.has(shaky) }
   claim result.uses_only(known)
   claim if step is :add_character(_) { result.focus == [known[known.size - 1]] }
 
   if step is :drill(pair) {
     return exercise.of_groups(:drill, known, pair.characters(), edit rng)
+  }
+
+  if step is :relearn(shaky) {
+    return exercise.of_groups(:relearn, known, [shaky], edit rng)
   }
 
   latest = recent[recent.size - 1]

@@ -21,14 +21,15 @@ fn graduate(edit rng: Rng) -> Enrolment {
   enrolled
 }
 
-test "a character that keeps being dropped gets extra practice, beside the newest" {
+test "a character that keeps being dropped is relearned, and then practiced beside the newest" {
   var rng = random.new(1), enrolled = Enrolment(koch(), "first", edit rng)
   for _ in 0..2 { _ = enrolled.answer(enrolled.text(), edit rng) }
   expect enrolled.exercise.focus == ['R']
   for _ in 0..3 {
-    _ = enrolled.answer(enrolled.text().replace("K", "*"), edit rng)
+    expect enrolled.answer(enrolled.text().replace("K", "*"), edit rng) == :relearn('K')
   }
 
+  expect enrolled.answer(enrolled.text(), edit rng) == :resume
   expect enrolled.exercise.focus == ['K', 'R']
 }
 

@@ -12,6 +12,7 @@ pub table Style | group_size: Size | focus_count: Size {
   groups        | 5                | 15
   short_groups  | 3                | 15
   drill         | 5                | 30
+  relearn       | 5                | 20
 }
 
 pub type Kind = random(Style) | words
@@ -36,8 +37,10 @@ pub fn of_groups(style: Style, known: [Char], focus: [Char], edit rng: Rng) -> E
   require not known.is_empty() and not focus.is_empty()
   claim if focus.all(character => known.has(character)) { result.uses_only(known) }
 
+  // A character that's being relearned gets exactly its share.
+  others = known.filter(character => style is not :relearn or not focus.has(character))
   var characters = deal(focus, style.focus_count, edit rng)
-  characters.append(deal(known, length - style.focus_count, edit rng))
+  characters.append(deal(others, length - style.focus_count, edit rng))
   rng.shuffle(edit characters)
   words = characters.chunks(style.group_size).map(group => copy group)
   Exercise { kind: :random(style), focus, words }

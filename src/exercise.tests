@@ -22,6 +22,15 @@ test "a drill is mostly the two characters, among others" (seed: Int) {
   expect "KMSH".char_list().map(it => times(made, it)) == [5, 5, 20, 20]
 }
 
+test "relearning has ten groups of five, with exactly twenty of its character" (seed: Int) {
+  var rng = random.new(seed)
+  (known, counts) = each(("KM", [30, 20, 0, 0]), ("KMSH", [10, 20, 10, 10]))
+  made = of_groups(:relearn, known.char_list(), ['M'], edit rng)
+  expect made.words.size == 10 and made.words.all(word => word.size == 5)
+  expect "KMSH".char_list().map(it => times(made, it)) == counts
+  expect made.characters()[..20].any(it => it != 'M')
+}
+
 test "only words that can be spelled with the known characters are sent" (seed: Int) {
   var rng = random.new(seed)
   vocabulary: List<Text> = ["ARM", "MARK", "PARK", "SUM", "ASK", "RUM", "QRM"]

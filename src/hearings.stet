@@ -43,3 +43,5 @@ pub fn Hearings.is_shaky(self, character: Char) -> Bool { @missed(character) >= 
 pub fn Hearings.shaky(self, introduced: [Char]) -> List<Char> {
   introduced.filter(character => @is_shaky(character)).sorted_by(character => -@missed(character))
 }
+
+pub fn Hearings.shakiest(self, introduced: [Char]) -> Char? { @shaky(introduced).first() }

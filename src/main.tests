@@ -435,6 +435,54 @@ test "a character that's always left out is shaky, as the learner and instructor
   })
 }
 
+// Types `*` for the first `count` Ks, and gets the rest right.
+fn star_k(learner: TestClient, path: Str, count: Int) -> Reply {
+  practice_once(learner, path, heard => {
+    var typed = "", left = count
+    for letter in heard.chars {
+      typed.push_char(if letter == 'K' and left > 0 { '*' } else { letter })
+      if letter == 'K' { left -= 1 }
+    }
+
+    typed
+  })
+}
+
+const relearn_k: Str = `{"action":"relearn","characters":"K"}`
+
+test "a shaky character is relearned at the same speed, until at most four in twenty are missed" {
+  with_server(() => {
+    path = add_course(koch_course)
+    ann = enrolled("ann", path)
+    expect leave_out_k(ann, path).json_at("next") == relearn_k
+    open = ann.get("{path}/exercise")
+    expect open.text_at("kind") == "relearn" and open.int_at("effective_wpm") == 8
+    expect open.int_at("focus.size") == 1 and open.text_at("focus.0.character") == "K"
+    expect hear(open).count("K") == 20 and hear(open).count("M") == 30
+
+    five = star_k(ann, path, 5)
+    expect five.json_at("result.passed") == "true" and five.json_at("next") == relearn_k
+    expect ann.get("{path}/progress").json_at("report_card.0")
+      == `{"character":"K","heard":20,"missed":5,"shaky":true}`
+
+    expect star_k(ann, path, 4).text_at("next.action") == "resume"
+    own = ann.get("{path}/progress")
+    expect own.json_at("report_card.0") == `{"character":"K","heard":20,"missed":4,"shaky":false}`
+    expect own.text_at("learner.shaky") == ""
+    expect copy_well(ann, path) == "tighten_spacing"
+  })
+}
+
+test "a character that's shaky from being confused is drilled first" {
+  with_server(() => {
+    path = add_course(koch_course)
+    ann = enrolled("ann", path)
+    expect practice_once(ann, path, _ => "M".repeat(50)).json_at("next")
+      == `{"action":"drill","characters":"KM"}`
+    expect ann.get("{path}/progress").text_at("learner.shaky") == "K"
+  })
+}
+
 test "hearings outlast their copies and a restart, but not leaving the course" {
   with_server(() => {
     path = add_course(koch_course)

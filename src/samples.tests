@@ -27,9 +27,11 @@ pub fn perfect_copy() -> Attempt { copy_of(line) }
 // A copy that stops this many characters before the end.
 pub fn copy_short_by(count: Size) -> Attempt { copy_of(line.replace(" ", "")[..50 - count]) }
 
-pub fn as_drill(copied: Attempt, focus: Str) -> Attempt {
-  drill = Exercise { ..copied.exercise, kind: :random(:drill), focus: focus.char_list() }
-  Attempt { ..copied, exercise: drill }
+pub fn as_drill(copied: Attempt, focus: Str) -> Attempt { restyled(copied, :drill, focus) }
+
+pub fn restyled(copied: Attempt, style: exercise.Style, focus: Str) -> Attempt {
+  sent = Exercise { ..copied.exercise, kind: :random(style), focus: focus.char_list() }
+  Attempt { ..copied, exercise: sent }
 }
 
 fn copy_of(typed: Str) -> Attempt {

@@ -80,6 +80,7 @@ pub fn of_step(step: Step) -> StepView {
   match step {
     :add_character(new) => StepView { action: "add_character", characters: "{new}" }
     :drill(pair) => StepView { action: "drill", characters: text_of(pair.characters()) }
+    :relearn(shaky) => StepView { action: "relearn", characters: "{shaky}" }
     :tighten_spacing => StepView { action: "tighten_spacing" }
     :widen_spacing => StepView { action: "widen_spacing" }
     :repeat => StepView { action: "repeat" }

@@ -17,6 +17,7 @@ fn step_json(step: Step) -> Text { json.encode(of_step(step)) }
 test step_json {
   :add_character('R')                      => `{"action":"add_character","characters":"R"}`
   :drill(Pair { first: 'H', second: 'S' }) => `{"action":"drill","characters":"HS"}`
+  :relearn('K')                            => `{"action":"relearn","characters":"K"}`
   :tighten_spacing                         => `{"action":"tighten_spacing"}`
   :widen_spacing                           => `{"action":"widen_spacing"}`
   :repeat                                  => `{"action":"repeat"}`
