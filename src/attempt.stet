@@ -38,10 +38,16 @@ pub fn Attempt.is_passed(self) -> Bool {
   10 * @marks.count(each => each is not :correct(_)) <= @length()
 }
 
-// Whether it failed, and lost runs were at least half of the reason.
-pub fn Attempt.fell_behind(self) -> Bool {
-  found = @diagnosis()
-  not @is_passed() and 2 * found.lost() >= found.mistakes()
+// Whether it failed, and lost runs were at least half of the reason. The learner's shakiest
+// character would be missed at any speed, so losing that one doesn't count.
+pub fn Attempt.fell_behind(self, shakiest: Char?) -> Bool {
+  outside = diagnosis.outside_lost_runs(@marks)
+  lost = uncaught_besides(@marks, shakiest) - uncaught_besides(outside, shakiest)
+  not @is_passed() and 2 * lost >= @diagnosis().mistakes()
+}
+
+fn uncaught_besides(marks: [Mark], excused: Char?) -> Size {
+  marks.count(each => each is :dropped(sent) | :wrong(sent, _) and sent != excused)
 }
 
 // What a learner means by a text, when it has no accents to join.

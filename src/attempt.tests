@@ -71,7 +71,16 @@ test "a copy is read a character at a time, and only guesses can be confusions" 
 
 test "a failed copy fell behind if lost runs are at least half of its mistakes" {
   line = "ABCDEFGHIJKLMNOPQRST".char_list()
-  expect not marked(line, "ABCDEFGHIJKLMNOPQR").fell_behind()
-  expect marked(line, "XBXDEFGHIJKLMNOPQR").fell_behind()
-  expect not marked(line, "XBXDXFGHIJKLMNOPQR").fell_behind()
+  expect not marked(line, "ABCDEFGHIJKLMNOPQR").fell_behind(none)
+  expect marked(line, "XBXDEFGHIJKLMNOPQR").fell_behind(none)
+  expect not marked(line, "XBXDXFGHIJKLMNOPQR").fell_behind(none)
+}
+
+test "the shakiest character doesn't count as lost, but is still among the mistakes" {
+  line = "ABCDEFGHIJKLMNOPQRST".char_list()
+  expect marked(line, "XBXDEFGHIJKLMNOPQ").fell_behind('A')
+  expect not marked(line, "XBXDEFGHIJKLMNOPQ").fell_behind('S')
+  expect marked(line, "XBCDEFGHIJKLMNOPQ").fell_behind('S')
+  expect marked(line, "XBCDEFGHIJKLMNOPQRX*").fell_behind('A')
+  expect not marked(line, "XBCDEFGHIJKLMNOPQRX*").fell_behind('S')
 }

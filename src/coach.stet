@@ -53,16 +53,20 @@ pub fn next_step(level: Level, teaching_order: [Char], recent: [Attempt], heard:
 
   // Nothing in a lost run counts toward a drill, and falling behind only ever slows things down.
   claim if result is :drill(pair) { times_confused(recent.last_items(5), pair) >= 3 }
-  claim if recent[recent.size - 1].fell_behind() { result is :widen_spacing | :repeat }
+  claim if recent[recent.size - 1].fell_behind(heard.shakiest(level.characters)) {
+    result is :widen_spacing | :repeat
+  }
+
   claim level.allows(result)
 
   latest = recent[recent.size - 1]
-  if latest.fell_behind() {
+  shakiest = heard.shakiest(level.characters)
+  if latest.fell_behind(shakiest) {
     return if level.allows(:widen_spacing) { :widen_spacing } else { :repeat }
   }
 
   if pair_to_drill(level, recent) is some(pair) { return :drill(pair) }
-  if heard.shakiest(level.characters) is some(shaky) { return :relearn(shaky) }
+  if shakiest is some(shaky) { return :relearn(shaky) }
   if not latest.is_passed() { return :repeat }
   if latest.exercise.kind is :random(:drill | :relearn | :short_groups) { return :resume }
   promotion(level, teaching_order, kept_up: latest.diagnosis().lost_runs.is_empty())

@@ -88,6 +88,15 @@ test "falling behind and a drill both come before relearning" {
   expect step_after_hearing([copy_with([("S", "H", 6)])]) == :drill(h_and_s)
 }
 
+test "of several shaky characters, only the shakiest is left out of what was lost" {
+  // Of ten mistakes, six are the lost run MSMHKR.
+  marks = copy_with([("K", "U", 4)]).marks[..44] + copy_short_by(6).marks[44..]
+  losing = Attempt { ..perfect_copy(), marks }
+  (m_misses, s_misses, step) = each((6, 5, Step.relearn('M')), (5, 6, Step.widen_spacing))
+  earlier = copy_with([("M", "U", m_misses), ("S", "U", s_misses)])
+  expect step_after_hearing([earlier, losing]) == step
+}
+
 test "passing a relearning earns no promotion, and failing it is repeated" {
   expect step_after_hearing([restyled(perfect_copy(), :relearn, "K")]) == :resume
   failed = copy_with([("K", "U", 3), ("S", "U", 3)])

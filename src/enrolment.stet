@@ -105,7 +105,7 @@ pub fn Enrolment.submit(
 
   step = coach.next_step(@level, taught.teaching_order, @recent, @hearings)
   @level.apply(step)
-  @exercise = next_exercise(step, @level.characters, @recent, vocabulary, edit rng)
+  @exercise = next_exercise(step, @level.characters, @recent, @hearings, vocabulary, edit rng)
   @exercise_id = next_id
   Outcome { attempt: copied, step }
 }
@@ -133,6 +133,7 @@ fn next_exercise(
   step: Step,
   known: [Char],
   recent: [Attempt],
+  heard: Hearings,
   vocabulary: pure fn() -> List<Text>,
   edit rng: Rng,
 ) -> Exercise {
@@ -157,7 +158,8 @@ fn next_exercise(
   if wants_words and exercise.of_words(vocabulary(), known, edit rng) is some(made) { return made }
 
   // Short groups give someone who fell behind more pauses to catch up in.
-  style: exercise.Style = if latest.fell_behind() { :short_groups } else { :groups }
+  fell_behind = latest.fell_behind(heard.shakiest(known))
+  style: exercise.Style = if fell_behind { :short_groups } else { :groups }
   focus = if step is :add_character(_) {
     copy known.last_items(1)
   } else {

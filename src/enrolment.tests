@@ -33,6 +33,30 @@ test "a character that keeps being dropped is relearned, and then practiced besi
   expect enrolled.exercise.focus == ['K', 'R']
 }
 
+test "someone who never gets one character is taught it again, and is never slowed down" (
+  seed: Int,
+) {
+  var rng = random.new(seed), enrolled = graduate(edit rng)
+  miss = each("", "*")
+  for _ in 0..10 {
+    _ = enrolled.answer(enrolled.text().replace("S", miss), edit rng)
+  }
+
+  expect enrolled.exercise.kind == :random(:relearn) and enrolled.exercise.focus == ['S']
+  expect enrolled.level.pace.effective_wpm == 20
+}
+
+test "at the slowest speed, falling behind brings short groups even if a character is shaky" {
+  var rng = random.new(1), enrolled = graduate(edit rng)
+  for _ in 0..3 {
+    _ = enrolled.answer(enrolled.text().replace("S", ""), edit rng)
+  }
+
+  for _ in 0..17 { expect enrolled.answer("", edit rng) == :widen_spacing }
+  expect enrolled.answer("", edit rng) == :repeat and enrolled.hearings.is_shaky('S')
+  expect enrolled.exercise.kind == :random(:short_groups)
+}
+
 test "a finished course alternates words with groups, and keeps the last twenty copies" {
   var rng = random.new(1), enrolled = graduate(edit rng)
   for _ in 0..15 {

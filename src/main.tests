@@ -473,6 +473,28 @@ test "a shaky character is relearned at the same speed, until at most four in tw
   })
 }
 
+test "losing a shaky character isn't falling behind, but losing the others is" {
+  with_server(() => {
+    path = add_course(koch_course)
+    ann = enrolled("ann", path)
+    _ = leave_out_k(ann, path)
+    marked = practice_once(ann, path, heard => {
+      line = heard.replace(" ", "")
+      at = line.find_bytes("KM") else (line.find_bytes("MK") else panic("both are sent"))
+      "{line[..at]}**{line[at + 2..]}".replace("K", "*")
+    })
+
+    expect marked.int_at("result.mistakes") == 21 and marked.int_at("result.lost_runs.size") == 1
+    expect marked.json_at("next") == relearn_k
+    expect ann.get("{path}/exercise").int_at("effective_wpm") == 8
+
+    blank = practice_once(ann, path, _ => "")
+    expect blank.int_at("result.lost_runs.0.mistakes") == 50
+    expect blank.text_at("next.action") == "widen_spacing"
+    expect ann.get("{path}/exercise").int_at("effective_wpm") == 7
+  })
+}
+
 test "a character that's shaky from being confused is drilled first" {
   with_server(() => {
     path = add_course(koch_course)
