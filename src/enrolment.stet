@@ -9,6 +9,7 @@ import ./hearings { Hearings }
 import ./sticking_points
 
 const copies_kept = 20
+const reteachings_before_help = 3
 
 // There's always exactly one open exercise.
 pub type Enrolment {
@@ -54,6 +55,13 @@ pub fn Enrolment.new(taught: Course, exercise_id: Str, edit rng: Rng) -> Enrolme
   level = coach.first_level(taught)
   first = exercise.of_groups(:groups, level.characters, level.characters, edit rng)
   Enrolment { level, exercise_id, exercise: first, hearings: Hearings.of([]) }
+}
+
+// Whether some character is still shaky, though the coach keeps teaching it again.
+pub fn Enrolment.needs_help(self) -> Bool {
+  @hearings.shaky(@level.characters).any(shaky => {
+    @recent.count(copied => copied.exercise.reteaches(shaky)) >= reteachings_before_help
+  })
 }
 
 pub data Outcome { attempt: Attempt, step: Step }

@@ -57,6 +57,31 @@ test "at the slowest speed, falling behind brings short groups even if a charact
   expect enrolled.exercise.kind == :random(:short_groups)
 }
 
+test "drills count toward needing help, until their copies are no longer kept" {
+  var rng = random.new(1), enrolled = graduate(edit rng)
+  _ = enrolled.answer("", edit rng)
+  for copies in 1..=4 {
+    expect enrolled.answer(enrolled.text().replace("H", "S"), edit rng) is :drill(_)
+    expect enrolled.needs_help() == (copies == 4)
+  }
+
+  // The first of these is of a fourth drill, and the rest are of short groups.
+  for copies in 1..=19 {
+    _ = enrolled.answer("", edit rng)
+    expect enrolled.hearings.is_shaky('H') and enrolled.needs_help() == (copies < 19)
+  }
+}
+
+test "relearning one character is no reason for help with another" {
+  var rng = random.new(1), enrolled = Enrolment(koch(), "first", edit rng)
+  for _ in 0..3 {
+    _ = enrolled.answer(enrolled.text().replace("K", ""), edit rng)
+  }
+
+  expect enrolled.answer(enrolled.text().replace("M", ""), edit rng) == :relearn('M')
+  expect not enrolled.needs_help()
+}
+
 test "a finished course alternates words with groups, and keeps the last twenty copies" {
   var rng = random.new(1), enrolled = graduate(edit rng)
   for _ in 0..15 {

@@ -26,6 +26,10 @@ pub fn Kind.label(self) -> Text {
 
 pub fn Exercise.characters(self) -> List<Char> { @words.flat_map(word => word) }
 
+pub fn Exercise.reteaches(self, character: Char) -> Bool {
+  @kind is :random(:drill | :relearn) and @focus.has(character)
+}
+
 pub spec fn Exercise.uses_only(self, known: [Char]) -> Bool {
   (every character in @focus { known.has(character) }) and every word in @words {
     every character in word { known.has(character) }

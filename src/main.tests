@@ -505,6 +505,21 @@ test "a character that's shaky from being confused is drilled first" {
   })
 }
 
+test "a learner needs help while a character is still shaky after three relearnings" {
+  with_server(() => {
+    (path, elmer) = (add_course(koch_course), log_in("elmer"))
+    ann = enrolled("ann", path)
+    for copies in 1..=4 {
+      _ = leave_out_k(ann, path)
+      expect ann.get("{path}/progress").json_at("learner.needs_help") == "{copies == 4}"
+      expect elmer.get("{path}/learners").json_at("learners.0.needs_help") == "{copies == 4}"
+    }
+
+    expect copy_well(ann, path) == "resume"
+    expect ann.get("{path}/progress").json_at("learner.needs_help") == "false"
+  })
+}
+
 test "hearings outlast their copies and a restart, but not leaving the course" {
   with_server(() => {
     path = add_course(koch_course)

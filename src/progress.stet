@@ -36,6 +36,7 @@ pub data Standing is Json {
   copies: Int,
   last_copy_at: Moment?,
   shaky: Text,
+  needs_help: Bool,
   sticking_points: StickingPointsView,
 }
 
@@ -60,6 +61,7 @@ fn standing(member: members.Member?, enrolled: Enrolment) -> Standing? {
     copies: enrolled.copy_count,
     last_copy_at: enrolled.recent.last()?.at,
     shaky: course.text_of(enrolled.hearings.shaky(enrolled.level.characters)),
+    needs_help: enrolled.needs_help(),
     sticking_points: StickingPointsView {
       weak_characters: found.weak_characters.map(it => {
         WeakCharacter { character: "{it.character}", heard: it.heard, missed: it.missed }
