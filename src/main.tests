@@ -539,6 +539,46 @@ test "hearings outlast their copies and a restart, but not leaving the course" {
   })
 }
 
+// Returns a course's list of characters, each as the character, its learners and its shaky.
+fn tallies(instructor: TestClient, path: Str) -> List<Text> {
+  listed = instructor.get("{path}/characters")
+  List.filled_by(listed.int_at("characters.size"), i => {
+    (learners, shaky) =
+      (listed.int_at("characters.{i}.learners"), listed.int_at("characters.{i}.shaky"))
+    "{listed.text_at("characters.{i}.character")} {learners} {shaky}"
+  })
+}
+
+test "instructors see how many learners have met each character, and how many find it shaky" {
+  with_server(() => {
+    (path, elmer) = (add_course(koch_course), log_in("elmer"))
+    _ = enrolled("dee", add_course(small_course))
+    expect elmer.get("{path}/characters").body == `{"characters":[]}`
+    (ann, _, cy) = (enrolled("ann", path), enrolled("bob", path), enrolled("cy", path))
+    _ = leave_out_k(ann, path)
+    for _ in 0..2 { _ = copy_well(cy, path) }
+    expect tallies(elmer, path) == ["K 3 1", "M 3 0", "U 1 0"]
+    expect ann.get("{path}/characters").status() == 403
+    expect anonymous().get("{path}/characters").status() == 401
+    expect elmer.get("/courses/unknown/characters").status() == 404
+
+    expect ann.delete("{path}/enrolment").status() == 204
+    expect tallies(elmer, path) == ["K 2 0", "M 2 0", "U 1 0"]
+    expect elmer.delete("/members/cy").status() == 204
+    expect tallies(elmer, path) == ["K 1 0", "M 1 0"]
+  })
+}
+
+test "the character that most find shaky is listed first, and ties go by Unicode order" {
+  with_server(() => {
+    (path, elmer) = (add_course(small_course), log_in("elmer"))
+    ann = enrolled("ann", path)
+    for _ in 0..4 { _ = copy_well(ann, path) }
+    _ = practice_once(enrolled("bo", path), path, heard => heard.replace("M", ""))
+    expect tallies(elmer, path) == ["M 2 1", "H 1 0", "K 2 0", "S 1 0"]
+  })
+}
+
 test "only the admin appoints and dismisses instructors, and removes members" {
   with_server(() => {
     (path, elmer, ivy) = (add_course(small_course), log_in("elmer"), sign_up("ivy"))
@@ -581,6 +621,7 @@ fn set_up_learner(name: Str) -> Customer {
       "DELETE /courses/:course_id",
       "/courses/:course_id/word-lists/*",
       "/courses/:course_id/learners/*",
+      "/courses/:course_id/characters",
       "/instructors/*",
       "/members/*",
     ],

@@ -1,4 +1,4 @@
-// The routes that show how a learner is getting on, to them and to instructors.
+// The routes that show how learners are getting on, to them and to instructors.
 import error
 import json { Json }
 import server/http { Request, SignedIn, Staff }
@@ -15,6 +15,7 @@ pub fn add_routes(edit router: http.Router<Text>) {
   router.read("GET /courses/:course_id/progress", show_own)
   router.read("GET /courses/:course_id/learners", list_learners)
   router.read("GET /courses/:course_id/learners/:learner_id", show_learner)
+  router.read("GET /courses/:course_id/characters", list_characters)
 }
 
 pub data WeakCharacter is Json { character: Text, heard: Int, missed: Int }
@@ -135,5 +136,29 @@ fn list_learners(
     })
 
     Learners { learners: page.items, next: page.next }
+  })
+}
+
+// How many learners have met a character, and for how many it's shaky.
+data Tally is Json { character: Text, learners: Int = 0, shaky: Int = 0 }
+data Tallies is Json { characters: List<Tally> }
+
+fn list_characters(instructor: Staff<Text>, request: Request, course_id: Str) -> Tallies {
+  club = database.members()
+  database.read(request, state => {
+    if not state.courses.has(course_id) { fail error.not_found() }
+    var tallies = Map<Char, Tally>()
+    for row in state.enrolments.all_with_key(it => it.course, course_id) {
+      // A member who has just left still has results, until they're deleted.
+      if club.get(row.key().0) is none { continue }
+      enrolled = access.read_as_instructor(instructor, row.value())
+      for character in enrolled.level.characters {
+        edit tally = tallies.get_or_insert_by(character, () => Tally { character: "{character}" })
+        tally.learners += 1
+        if enrolled.hearings.is_shaky(character) { tally.shaky += 1 }
+      }
+    }
+
+    Tallies { characters: tallies.values().sorted_by(it => (-it.shaky, it.character[..])) }
   })
 }

@@ -101,6 +101,7 @@ def finish_course(course):
         marked = practice(token, course, lambda heard: heard[:7] + heard[8:])
         assert marked["result"]["mistakes"] == 1
     assert practice(token, course, lambda heard: heard)["next"]["action"] == "review"
+    assert [entry["character"] for entry in call(token, "GET", f"{course}/progress")["report_card"]] == characters
 
 
 def type_longest_copies(name, course):
@@ -121,6 +122,9 @@ try:
             job.result()
     report = call(admin, "GET", f"{course}/learners?limit=200")
     assert sorted(learner["copies"] for learner in report["learners"]) == [21] * 20 + [276]
+    tallies = call(admin, "GET", f"{course}/characters")["characters"]
+    assert [tally["character"] for tally in tallies[2:]] == characters[2:]
+    assert [(tally["learners"], tally["shaky"]) for tally in tallies] == [(21, 20)] * 2 + [(1, 0)] * 198
     revise_largest_course(admin, course)
     assert len(call(admin, "GET", f"{course}/learners/{report['learners'][9]['id']}")["recent"]) == 20
 
