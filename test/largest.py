@@ -95,13 +95,15 @@ def enrol(name, course):
 
 
 def finish_course(course):
-    """Drops one character from every exercise, which still passes each of them."""
+    """Drops one character from every exercise, which still passes each of them. It's always the
+    newest, which is sent too often for that to make it shaky."""
     token = enrol("ann", course)
     for _ in range(198 + 77):
-        marked = practice(token, course, lambda heard: heard[:7] + heard[8:])
+        marked = practice(token, course, lambda heard: heard.replace(max(heard), "", 1))
         assert marked["result"]["mistakes"] == 1
     assert practice(token, course, lambda heard: heard)["next"]["action"] == "review"
-    assert [entry["character"] for entry in call(token, "GET", f"{course}/progress")["report_card"]] == characters
+    card = call(token, "GET", f"{course}/progress")["report_card"]
+    assert [entry["character"] for entry in card] == characters
 
 
 def type_longest_copies(name, course):
@@ -124,7 +126,7 @@ try:
     assert sorted(learner["copies"] for learner in report["learners"]) == [21] * 20 + [276]
     tallies = call(admin, "GET", f"{course}/characters")["characters"]
     assert [tally["character"] for tally in tallies[2:]] == characters[2:]
-    assert [(tally["learners"], tally["shaky"]) for tally in tallies] == [(21, 20)] * 2 + [(1, 0)] * 198
+    assert [(it["learners"], it["shaky"]) for it in tallies] == [(21, 20)] * 2 + [(1, 0)] * 198
     revise_largest_course(admin, course)
     assert len(call(admin, "GET", f"{course}/learners/{report['learners'][9]['id']}")["recent"]) == 20
 
