@@ -49,7 +49,10 @@ pub fn next_step(level: Level, teaching_order: [Char], recent: [Attempt], heard:
     level.characters.has(pair.first) and level.characters.has(pair.second)
   }
 
-  claim if result is :relearn(shaky) { level.characters.has(shaky) }
+  claim if result is :relearn(shaky) { level.characters.has(shaky) and heard.is_shaky(shaky) }
+  claim if heard.has_shaky(level.characters) {
+    result is not :add_character(_) | :tighten_spacing | :review
+  }
 
   // Nothing in a lost run counts toward a drill, and falling behind only ever slows things down.
   claim if result is :drill(pair) { times_confused(recent.last_items(5), pair) >= 3 }

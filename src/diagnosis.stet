@@ -67,15 +67,32 @@ pub fn diagnose(marks: [Mark]) -> Diagnosis {
 
 // Returns the marks that are in no lost run, in the order sent.
 pub fn outside_lost_runs(marks: [Mark]) -> List<Mark> {
+  claim result.filter_map(mark => as_confusion(mark)) == confusions_of(marks)
+  claim result.filter_map(mark => as_missed(mark)) == single_misses_of(marks)
+  claim every mark in result { marks.has(mark) }
+  claim every character: Char {
+    result.count(mark => is_uncaught(mark) and mark.sent() == character)
+      == times_missed(marks, character)
+  }
+
+  spec var judged: [[Mark]] = []
   var outside = List<Mark>(), start: Size = 0
   for done, mark in marks {
+    invariant start <= done and stretches_before(marks, done) == judged + [marks[start..done]]
+    invariant outside.filter_map(each => as_confusion(each))
+      == judged.flat_map(stretch => confused_in(stretch))
+    invariant outside.filter_map(each => as_missed(each))
+      == judged.flat_map(stretch => dropped_in(stretch))
+
     if not is_between_stretches(marks, done) { continue }
     if not fell_behind_in(marks[start..done]) { outside.extend(marks[start..done]) }
+    spec judged = judged + [marks[start..done]]
     outside.push(mark)
     start = done + 1
   }
 
   if not fell_behind_in(marks[start..]) { outside.extend(marks[start..]) }
+  proof uncaught_is_missed_or_confused(outside)
   outside
 }
 
@@ -216,6 +233,11 @@ pub spec fn single_misses_of(marks: [Mark]) -> [Char] {
   stretches_in(marks).flat_map(stretch => dropped_in(stretch))
 }
 
+pub spec fn times_missed(marks: [Mark], character: Char) -> Int {
+  single_misses_of(marks).count(other => other == character)
+    + confusions_of(marks).count(other => other.sent == character)
+}
+
 spec fn is_lost(stretch: [Mark]) -> Bool {
   any miss in 0..stretch.size {
     (any other in 0..stretch.size { is_loss(stretch, miss, other) })
@@ -299,4 +321,14 @@ proof fn confusions_are_clear_of_losses(marks: [Mark], stretch: [Mark], end: Int
       if as_confusion(stretch[at]) is some(confusion) { is_apart_from_losses(marks, start + at) }
     }
   }
+}
+
+proof fn uncaught_is_missed_or_confused(marks: [Mark]) {
+  claim every character: Char {
+    marks.count(mark => is_uncaught(mark) and mark.sent() == character)
+      == marks.filter_map(mark => as_missed(mark)).count(other => other == character)
+        + marks.filter_map(mark => as_confusion(mark)).count(other => other.sent == character)
+  }
+
+  if marks.size > 0 { uncaught_is_missed_or_confused(marks[..marks.size - 1]) }
 }

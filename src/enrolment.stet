@@ -92,6 +92,10 @@ pub fn Enrolment.submit(
     result.attempt.is_passed()
   }
 
+  claim if @hearings.has_shaky((old @level).characters) {
+    result.step is not :add_character(_) | :tighten_spacing | :review
+  }
+
   // The learner is told of every character that they're introduced to, and never loses one.
   claim @level.characters
     == if result.step is :add_character(new) {
@@ -133,7 +137,8 @@ pub spec fn Enrolment.is_one_copy_after(self, earlier: Enrolment) -> Bool {
       or (now.pace == was.pace
         and @exercise.focus.size == 1
         and now.characters == was.characters + @exercise.focus))
-    and (latest.is_passed()
+    and @hearings.follows(earlier.hearings, latest.marks)
+    and ((latest.is_passed() and not @hearings.has_shaky(was.characters))
       or (has_same_characters and now.pace.effective_wpm <= was.pace.effective_wpm))
 }
 

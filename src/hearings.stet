@@ -22,7 +22,21 @@ pub fn Hearings.of(copies: [Attempt]) -> Hearings {
 
 // A lost run says nothing about the characters that were in it, so they don't count as heard.
 pub fn Hearings.add_copy(edit self, marks: [Mark]) {
-  for mark in diagnosis.outside_lost_runs(marks) {
+  claim @follows(old self, marks)
+
+  outside = diagnosis.outside_lost_runs(marks)
+  for done, mark in outside {
+    invariant every it: Char {
+      @misses_of(it)
+        <= (old self).misses_of(it)
+          + outside[..done].count(each => each is not :correct(_) and each.sent() == it)
+    }
+
+    invariant every it: Char {
+      @misses_of(it)
+        >= (old self).misses_of(it) - outside[..done].count(each => each == :correct(it))
+    }
+
     character = mark.sent() else continue
     edit of_character = @latest.get_or_insert(character, [])
     of_character.push(if mark is :correct(_) { :caught } else { :missed })
@@ -33,15 +47,47 @@ pub fn Hearings.add_copy(edit self, marks: [Mark]) {
 pub fn Hearings.heard(self, character: Char) -> Size { @latest.get(character)?.size else 0 }
 
 pub fn Hearings.missed(self, character: Char) -> Size {
+  claim result == @misses_of(character)
+
   of_character = @latest.get(character) else return 0
   of_character.count(hearing => hearing is :missed)
 }
 
-pub fn Hearings.is_shaky(self, character: Char) -> Bool { @missed(character) >= misses_when_shaky }
+pub fn Hearings.is_shaky(self, character: Char) -> Bool {
+  claim result == (@misses_of(character) >= 5)
+
+  @missed(character) >= misses_when_shaky
+}
 
 // Returns the shaky ones, with the most missed first. A tie keeps their order in `introduced`.
 pub fn Hearings.shaky(self, introduced: [Char]) -> List<Char> {
   introduced.filter(character => @is_shaky(character)).sorted_by(character => -@missed(character))
 }
 
-pub fn Hearings.shakiest(self, introduced: [Char]) -> Char? { @shaky(introduced).first() }
+pub fn Hearings.shakiest(self, introduced: [Char]) -> Char? {
+  claim (result is not none) == @has_shaky(introduced)
+  claim if result is some(worst) {
+    introduced.has(worst) and every other in introduced { @misses_of(other) <= @misses_of(worst) }
+  }
+
+  @shaky(introduced).first()
+}
+
+spec fn Hearings.misses_of(self, character: Char) -> Int {
+  if @latest.get(character) is some(kept) { kept.count(hearing => hearing is :missed) } else { 0 }
+}
+
+pub spec fn Hearings.has_shaky(self, introduced: [Char]) -> Bool {
+  any character in introduced { @misses_of(character) >= 5 }
+}
+
+// A character gains a miss only for a mistake outside the copy's lost runs, and loses one only if
+// it's copied correctly.
+pub spec fn Hearings.follows(self, earlier: Hearings, marks: [Mark]) -> Bool {
+  opaque
+
+  every character: Char {
+    @misses_of(character) <= earlier.misses_of(character) + diagnosis.times_missed(marks, character)
+      and (@misses_of(character) >= earlier.misses_of(character) or marks.has(:correct(character)))
+  }
+}

@@ -87,10 +87,7 @@ spec fn times_made(copies: [Attempt], confusion: Confusion) -> Int {
 }
 
 spec fn times_missed(copies: [Attempt], character: Char) -> Int {
-  copies.sum(copied => {
-    diagnosis.single_misses_of(copied.marks).count(other => other == character)
-      + diagnosis.confusions_of(copied.marks).count(other => other.sent == character)
-  })
+  copies.sum(copied => diagnosis.times_missed(copied.marks, character))
 }
 
 spec fn missed_in(records: Map<Char, Record>, character: Char) -> Int {
