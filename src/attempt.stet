@@ -41,6 +41,8 @@ pub fn Attempt.is_passed(self) -> Bool {
 // Whether it failed, and lost runs were at least half of the reason. The learner's shakiest
 // character would be missed at any speed, so losing that one doesn't count.
 pub fn Attempt.fell_behind(self, shakiest: Char?) -> Bool {
+  claim if result { not @is_passed() and not @only_misses_one_character() }
+
   outside = diagnosis.outside_lost_runs(@marks)
   lost = uncaught_besides(@marks, shakiest) - uncaught_besides(outside, shakiest)
   not @is_passed() and 2 * lost >= @diagnosis().mistakes()
@@ -48,6 +50,12 @@ pub fn Attempt.fell_behind(self, shakiest: Char?) -> Bool {
 
 fn uncaught_besides(marks: [Mark], excused: Char?) -> Size {
   marks.count(each => each is :dropped(sent) | :wrong(sent, _) and sent != excused)
+}
+
+pub spec fn Attempt.only_misses_one_character(self) -> Bool {
+  opaque
+
+  any character: Char { diagnosis.only_misses_of(@marks, character) }
 }
 
 // What a learner means by a text, when it has no accents to join.
@@ -137,4 +145,40 @@ proof fn guesses_cost_more(marks: [Mark]) {
       - marks.filter_map(each => each.typed()).count(c => c != '*')
 
   if marks.size > 0 { guesses_cost_more(marks[..marks.size - 1]) }
+}
+
+// If a learner catches all but one character, every mistake is marked as a miss of that one,
+// however the copy is lined up.
+pub proof fn misses_stay_with_their_character(
+  copied: Attempt,
+  typed: Str,
+  line: [Char],
+  caught: [Char],
+  hard: Char,
+) {
+  require copied.is_marking_of(typed) and alignment.accounts_for(copied.marks, line, caught)
+  require not line.has('*') and only_misses(line, caught, 0, 0)
+  require caught.count(c => c != hard and c != '*') == line.count(c => c != hard)
+  claim copied.only_misses_one_character()
+
+  misses_cost_one_each(line, caught, 0, 0)
+  guesses_cost_more(copied.marks)
+  other_mistakes_cost_more(copied.marks, hard)
+  prove diagnosis.only_misses_of(copied.marks, hard)
+}
+
+// A mistake that's no miss of `hard` either leaves another character uncaught, or is one more
+// mistake than the missing characters call for.
+proof fn other_mistakes_cost_more(marks: [Mark], hard: Char) {
+  require not marks.has(:correct('*'))
+
+  spec (line, caught) =
+    (marks.filter_map(each => each.sent()), marks.filter_map(each => each.typed()))
+  spec uncaught = line.count(c => c != hard) - caught.count(c => c != hard and c != '*')
+  spec needless = alignment.mistakes_in(marks) - (line.size - caught.count(c => c != '*'))
+  claim marks.count(
+    each => each is not :correct(_) and each != :dropped(hard) and each != :wrong(hard, '*')
+  ) <= uncaught + 2 * needless
+
+  if marks.size > 0 { other_mistakes_cost_more(marks[..marks.size - 1], hard) }
 }

@@ -84,3 +84,21 @@ test "the shakiest character doesn't count as lost, but is still among the mista
   expect marked(line, "XBCDEFGHIJKLMNOPQRX*").fell_behind('A')
   expect not marked(line, "XBCDEFGHIJKLMNOPQRX*").fell_behind('S')
 }
+
+test "missing just one character, in any way, is never a lost run or falling behind" (
+  steps: List<(Letter, Catch)>,
+  shakiest: Letter?,
+) {
+  var typed = "", misses = 0
+  for (letter, how) in steps {
+    is_missed = letter is :k and how is not :right
+    if is_missed { misses += 1 }
+    typed.add(
+      if not is_missed { "{letter.name}" } else if how is :starred | :guessed(_) { "*" } else { "" }
+    )
+  }
+
+  copied = marked(steps.map(((letter, _)) => letter.character()), typed)
+  expect copied.diagnosis() == Diagnosis { dropped: List.filled(misses, 'K') }
+  expect not copied.fell_behind(shakiest.map(letter => letter.character()))
+}

@@ -70,6 +70,7 @@ pub fn outside_lost_runs(marks: [Mark]) -> List<Mark> {
   claim result.filter_map(mark => as_confusion(mark)) == confusions_of(marks)
   claim result.filter_map(mark => as_missed(mark)) == single_misses_of(marks)
   claim every mark in result { marks.has(mark) }
+  claim if any character: Char { only_misses_of(marks, character) } { result == marks }
   claim every character: Char {
     result.count(mark => is_uncaught(mark) and mark.sent() == character)
       == times_missed(marks, character)
@@ -83,6 +84,9 @@ pub fn outside_lost_runs(marks: [Mark]) -> List<Mark> {
       == judged.flat_map(stretch => confused_in(stretch))
     invariant outside.filter_map(each => as_missed(each))
       == judged.flat_map(stretch => dropped_in(stretch))
+    invariant every character: Char {
+      if only_misses_of(marks, character) { outside == marks[..start] }
+    }
 
     if not is_between_stretches(marks, done) { continue }
     if not fell_behind_in(marks[start..done]) { outside.extend(marks[start..done]) }

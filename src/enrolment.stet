@@ -137,6 +137,7 @@ pub spec fn Enrolment.is_one_copy_after(self, earlier: Enrolment) -> Bool {
       or (now.pace == was.pace
         and @exercise.focus.size == 1
         and now.characters == was.characters + @exercise.focus))
+    and (now.pace.effective_wpm >= was.pace.effective_wpm or not latest.only_misses_one_character())
     and @hearings.follows(earlier.hearings, latest.marks)
     and ((latest.is_passed() and not @hearings.has_shaky(was.characters))
       or (has_same_characters and now.pace.effective_wpm <= was.pace.effective_wpm))
