@@ -28,7 +28,7 @@ None.
 - A copy doesn't say which characters were guesses, so rule 5 can fail for someone who guesses. If 10
   characters are lost and 7 guessed, a false confusion shows in about 50% of copies with 2 characters
   learned, 30% with 5 and 10% with 12. The opposite happens too: with 2 characters, someone who mixes
-  up 15% and misses none is shown a lost run in a fifth of copies.
+  up 15% and misses none is shown a lost run in about one copy in seven.
 - A space isn't a character, and those in a copy are ignored. A typed `i` is always `I`, so an
   alphabet's `İ` has to be typed as a capital.
 - Where a copy can be read in several ways, it gets the fewest mistakes, then the most correct

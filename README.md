@@ -2,8 +2,9 @@
 
 An HTTP service that teaches a club's members to copy Morse code. It issues each exercise as tone and
 silence durations, lines up the typed copy with what was sent, and tells confused characters from
-runs that were lost by falling behind. Then it adds a character, changes the spacing or drills a
-confusion. Instructors supply the courses and see each learner's sticking points.
+runs that were lost by falling behind. Then it adds a character, changes the spacing, drills a
+confusion or reteaches a shaky character. Instructors supply the courses, and see each learner's
+sticking points and who needs help.
 
 ## Running it
 
@@ -41,12 +42,13 @@ It listens on `HOST` and `PORT` (127.0.0.1:8080), and keeps its data in `DATA` (
 | | `POST`, `DELETE /courses/:id/enrolment` | Starts a course, or leaves it and deletes the results |
 | | `GET /courses/:id/exercise` | Returns the open exercise |
 | | `POST /courses/:id/exercises/:id/copy` | Takes `text`, and returns the `result`, its `marks` and the `next` step |
-| | `GET /courses/:id/progress` | Shows their level, sticking points and last 20 copies |
+| | `GET /courses/:id/progress` | Shows their level, sticking points, `report_card` and last 20 copies |
 | An instructor | `POST /courses`, `PUT`, `DELETE /courses/:id` | Takes a course like samples/koch.json |
 | | `GET /courses/:id/word-lists` | Lists the word lists |
 | | `GET`, `PUT`, `DELETE /courses/:id/word-lists/:name` | Takes a list like samples/words.json |
-| | `GET /courses/:id/learners` | Lists each learner's sticking points. Pass a page's `next` as `?from=` |
+| | `GET /courses/:id/learners` | Lists each learner's sticking points, `shaky` and `needs_help`. Pass a page's `next` as `?from=` |
 | | `GET /courses/:id/learners/:id` | Shows one learner's progress |
+| | `GET /courses/:id/characters` | Lists how many `learners` have met each character, and for how many it's `shaky` |
 | The admin | `PUT`, `DELETE /instructors/:name` | Appoints or dismisses an instructor |
 | | `DELETE /members/:name` | Removes a member |
 
@@ -55,16 +57,33 @@ An exercise's `signal` is a list like `{"tone_ms": 180, "silence_ms": 60}`, to b
 that's how a learner meets a new one. In a copy, case and spaces don't matter, and `*` stands for a
 character that went by uncaught.
 
+## Shaky characters
+
+Each time a character is sent outside a lost run is a hearing of it. It's shaky while at least five
+of the learner's last 20 hearings of it were left out, typed as `*` or confused. The `report_card`
+gives `heard`, `missed` and `shaky` for each of their characters. Their summary's `shaky` has the
+shaky ones, with the most missed first, and `needs_help` is true while one of those was the focus of
+at least three `relearn` or `drill` exercises in their last 20 copies.
+
+Misses of one and the same character, such as JJ, aren't a lost run. With few characters, a real lost
+run can look like that, and its misses then count against the character. With 2 characters learned,
+that happens to about half of the runs of two, a third of the runs of three and a tenth of the runs
+of five. With 12 characters, it's about 15%, 5% and 1%.
+
+Data from before hearings were remembered opens as it is, and each learner starts with the hearings
+in their kept copies. Going back to such an earlier build takes a backup.
+
 ## The next step
 
 A copy passes with at most one mistake in ten characters. The first row that fits is taken.
 
 | If | `next.action` | The next exercise |
 |-|-|-|
-| It failed, and lost runs were at least half of the mistakes | `widen_spacing` | Groups of three, 1 wpm slower |
+| It failed, and lost runs, less the shakiest character in them, were at least half of the mistakes | `widen_spacing` | Groups of three, 1 wpm slower |
 | A pair was confused three times in the last five copies | `drill` | Mostly those two characters |
+| A character is shaky | `relearn` | Groups of five, with 20 of the shakiest character and 30 of the others |
 | It failed | `repeat` | Groups of five, with extra of the newest and the weakest characters |
-| It was a drill or groups of three | `resume` | The same as for `repeat` |
+| It was a `drill`, a `relearn` or groups of three | `resume` | The same as for `repeat` |
 | It had no lost run, and it's spacing's turn | `tighten_spacing` | Words, 1 wpm faster |
 | There's a character left to teach | `add_character` | Groups of five, with extra of the new one |
 | A lost run is all that holds back tighter spacing | `repeat` | As above |
@@ -123,6 +142,24 @@ passes on the real caller and text, and the JSON that it writes, are only tested
    - The compiler checks that only the functions listed in src/main.stet can open an enrolment.
    - Only tested: who may call each route, and that the other routes don't show that someone has
      enrolled or sent a copy.
+8. **A shaky character holds a learner back until they copy it.**
+   - Proved for every route: if one of a learner's characters is shaky once a copy's hearings have
+     counted, they get no new character and no more speed. The step isn't `review` either. A
+     character's misses only fall after a copy in which it's marked correct at least once.
+   - Only tested: that each miss is recorded, that the hearings are the last 20 in the order sent,
+     and that the step is `relearn`, with its exercise.
+9. **A lost run makes nothing shaky.**
+   - Proved for every route: a copy adds no more misses to a character than its confusions and single
+     misses outside lost runs. That starts from the marks, so it doesn't cover a real run that isn't
+     marked as one (see "Shaky characters" and rule 5).
+   - Only tested: that a correct character in a lost run isn't a hearing, and the hearings that
+     someone who was already enrolled starts with (test/upgrade.py).
+10. **Missing one character never slows a learner down.**
+    - Proved for every route: a copy whose marks have no mistakes but misses of one character leaves
+      the speed at least as it was. If all the other characters are caught, and that one is only
+      left out or typed as `*`, the marks are like that. Reading the `*` is only tested, as in rule 1.
+
+The report card, the order of `shaky`, `needs_help` and a course's list of characters are only tested.
 
 Checked on every write, and not proved: a course with learners keeps even the characters that none
 of them has met, and the limits on courses and word lists. test/largest.py runs the largest sizes.
