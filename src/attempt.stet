@@ -162,7 +162,6 @@ pub proof fn misses_stay_with_their_character(
   claim copied.only_misses_one_character()
 
   misses_cost_one_each(line, caught, 0, 0)
-  guesses_cost_more(copied.marks)
   other_mistakes_cost_more(copied.marks, hard)
   prove diagnosis.only_misses_of(copied.marks, hard)
 }

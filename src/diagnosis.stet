@@ -46,8 +46,10 @@ pub fn diagnose(marks: [Mark]) -> Diagnosis {
       == alignment.mistakes_in(marks[..done])
     invariant stretches_before(marks, done) == judged + [stretch] and diagnosis.sorts(judged)
 
-    // The open stretch is all the marks since the last one that ended a stretch.
+    // The open stretch is the latest marks.
     invariant stretch.size <= done and stretch == marks[done - stretch.size..done]
+
+    // It goes back to the last mark that ended a stretch.
     invariant stretch.size == done or ends_stretch(marks, done - stretch.size - 1)
 
     if is_between_stretches(marks, done) {
