@@ -1,7 +1,12 @@
 # Notes
 
 ## Open questions
-None.
+- **May a learner choose a higher speed while one of their characters is shaky?** Not now. The ticket
+  on spacing allows any speed up to their character speed, but it doesn't lift rule 8, so that one
+  choice is refused. The other way would be for rule 8 to bind only the coach.
+- **May they choose a higher speed just after getting a new character?** Yes. A choice is a step of
+  its own that adds no character, so it keeps rule 3, though the new character is then first copied
+  at the higher speed. The other way would be to refuse it until that exercise has been copied.
 
 ## Rules that always hold
 1. If I drop one character, that's one mistake, and the rest of my line is still right.
@@ -17,6 +22,9 @@ None.
    and only copying it correctly makes it stop being shaky.
 9. Nothing in a lost run ever makes a character shaky.
 10. A copy whose only mistakes are misses of one character never slows me down.
+11. Choosing my spacing never changes how a character sounds, or the text that my copy is marked
+    against.
+12. My choice of spacing changes nothing for anyone else, or in my other courses.
 
 ## Other rules
 - A lost run needs two sent characters in a row that weren't caught, at least one of them missed. It
@@ -62,6 +70,11 @@ None.
   So tighter spacing is the rise in speed that never comes together with a new character.
 - Speeds are 3 to 80 wpm, and a course's are 20 and 8 unless it gives others. At 3 wpm, falling behind
   gives `repeat` with groups of three.
+- A learner may choose any whole effective speed from 3 to their own character speed. That changes
+  only the gaps of their open exercise, and isn't a copy or spacing's turn. A copy is recorded at the
+  speed that's in force when it's sent, and the coach goes on from there.
+- While a character is shaky, choosing a speed above the present one gets 409 `shaky`, even if it's
+  to undo a lower choice. A choice gets 401 or 404 before 400, and 400 before that 409.
 - Only a learner's last 20 copies in each course are kept, and sticking points come from those. A
   character is weak if it was missed at least twice and over a tenth of the time, outside lost runs.
   A confusion is listed once it has happened twice.
