@@ -42,6 +42,7 @@ It listens on `HOST` and `PORT` (127.0.0.1:8080), and keeps its data in `DATA` (
 | | `POST`, `DELETE /courses/:id/enrolment` | Starts a course, or leaves it and deletes the results |
 | | `GET /courses/:id/exercise` | Returns the open exercise |
 | | `POST /courses/:id/exercises/:id/copy` | Takes `text`, and returns the `result`, its `marks` and the `next` step |
+| | `PUT /courses/:id/spacing` | Takes `effective_wpm`, and returns the open exercise at that speed |
 | | `GET /courses/:id/progress` | Shows their level, sticking points, `report_card` and last 20 copies |
 | An instructor | `POST /courses`, `PUT`, `DELETE /courses/:id` | Takes a course like samples/koch.json |
 | | `GET /courses/:id/word-lists` | Lists the word lists |

@@ -1,4 +1,5 @@
 // One learner's place in one course.
+import error
 import random { Rng }
 import server/store
 import ./attempt { Attempt }
@@ -6,6 +7,7 @@ import ./coach { Level, Step }
 import ./course { Course }
 import ./exercise { Exercise }
 import ./hearings { Hearings }
+import ./morse { slowest_wpm }
 import ./sticking_points
 
 const copies_kept = 20
@@ -141,6 +143,19 @@ pub spec fn Enrolment.is_one_copy_after(self, earlier: Enrolment) -> Bool {
     and @hearings.follows(earlier.hearings, latest.marks)
     and ((latest.is_passed() and not @hearings.has_shaky(was.characters))
       or (has_same_characters and now.pace.effective_wpm <= was.pace.effective_wpm))
+}
+
+// Sets the effective speed to one that the learner asks for, or fails with the reason why not.
+pub fn Enrolment.choose_spacing(edit self, effective_wpm: Int) {
+  character_wpm = @level.pace.character_wpm
+  if effective_wpm < slowest_wpm or effective_wpm > character_wpm {
+    fail error.with_field(
+      error.bad_request("must be from {slowest_wpm} to {character_wpm}, your character speed"),
+      "effective_wpm",
+    )
+  }
+
+  @level.pace.effective_wpm = effective_wpm
 }
 
 fn next_exercise(

@@ -18,6 +18,7 @@ pub fn add_routes(edit router: http.Router<Text>) {
   router.write("DELETE /courses/:course_id/enrolment", withdraw)
   router.read("GET /courses/:course_id/exercise", show_exercise)
   router.write("POST /courses/:course_id/exercises/:exercise_id/copy", submit_copy)
+  router.write("PUT /courses/:course_id/spacing", choose_spacing)
 }
 
 // A character by itself, for a client to play before the exercise.
@@ -201,4 +202,34 @@ pub fn record_copy(
     marks: outcome.attempt.marks.map(mark => views.of_mark(mark)),
     next: views.of_step(outcome.step),
   }
+}
+
+data NewSpacing is Json { effective_wpm: Int }
+
+fn choose_spacing(
+  caller: SignedIn<Text>,
+  request: Request,
+  course_id: Str,
+  new: http.Later<NewSpacing>,
+) -> Response {
+  database.write(request, caller, (state, tx) => {
+    learner = access.writer_for(tx)
+
+    // Someone who isn't enrolled gets 404, whatever they ask for.
+    _ = access.own_enrolment(state, learner, course_id)
+    http.json_of(200, record_spacing(edit state, learner, course_id, new.read().effective_wpm))
+  })
+}
+
+pub fn record_spacing(
+  edit state: State,
+  learner: Learner,
+  course_id: Str,
+  effective_wpm: Int,
+) -> ExerciseView {
+  var enrolled = access.own_enrolment(state, learner, course_id)
+  taught = error.found(state.courses.get(course_id))
+  enrolled.choose_spacing(effective_wpm)
+  state.enrolments.put(learner.key(course_id), Private(learner.id(), enrolled))
+  exercise_view(enrolled, taught)
 }
