@@ -155,6 +155,15 @@ pub fn Enrolment.choose_spacing(edit self, effective_wpm: Int) {
     )
   }
 
+  // A shaky character rules out tighter spacing, whoever asks for it.
+  is_tighter = effective_wpm > @level.pace.effective_wpm
+  if is_tighter and @hearings.shakiest(@level.characters) is not none {
+    fail error.conflict(
+      "you can't choose a higher speed while one of your characters is shaky",
+      code: "shaky",
+    )
+  }
+
   @level.pace.effective_wpm = effective_wpm
 }
 

@@ -670,6 +670,38 @@ test "a choice is limited by the learner's own character speed, and not the cour
   })
 }
 
+test "while a character is shaky, a learner may keep or lower their speed, but not raise it" {
+  with_server(() => {
+    path = add_course(koch_course)
+    ann = enrolled("ann", path)
+    _ = leave_out_k(ann, path)
+    (open, own) = (ann.get("{path}/exercise"), ann.get("{path}/progress"))
+    refused = choose(ann, path, 9)
+    expect refused.status() == 409 and refused.text_at("error") == "shaky"
+    expect refused.text_at("message").contains("shaky") and choose(ann, path, 21).status() == 400
+    expect ann.get("{path}/exercise").body == open.body
+    expect choose(ann, path, 8).body == open.body and ann.get("{path}/progress").body == own.body
+
+    expect choose(ann, path, 5).text_at("kind") == "relearn" and speed_of(ann, path) == 5
+    expect choose(ann, path, 8).status() == 409
+    expect star_k(ann, path, 5).json_at("next") == relearn_k
+    expect choose(ann, path, 8).status() == 409
+    expect star_k(ann, path, 4).text_at("next.action") == "resume"
+    expect choose(ann, path, 15).int_at("effective_wpm") == 15
+  })
+}
+
+test "a learner who has just got a new character may choose a higher speed" {
+  with_server(() => {
+    path = add_course(koch_course)
+    ann = enrolled("ann", path)
+    for _ in 0..2 { _ = copy_well(ann, path) }
+    chosen = choose(ann, path, 15)
+    expect chosen.int_at("effective_wpm") == 15 and chosen.text_at("characters") == "KMU"
+    expect chosen.text_at("focus.0.character") == "U"
+  })
+}
+
 test "a choice is for one learner in one course, and outlasts a restart but not leaving" {
   with_server(() => {
     (path, second, elmer) = (add_course(koch_course), add_course(koch_course), log_in("elmer"))
