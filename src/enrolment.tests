@@ -93,10 +93,19 @@ test "a finished course alternates words with groups, and keeps the last twenty 
   expect enrolled.copy_count == 22 and enrolled.recent.size == 20
 }
 
-type Habit = perfect | blank | stops_halfway | confuses_k_with_m | types_h_for_k | anything(Text)
+type Habit =
+  | perfect
+  | blank
+  | stops_halfway
+  | confuses_k_with_m
+  | types_h_for_k
+  | anything(Text)
+  | chooses(Choice)
+
+type Choice = Int where 0 <= it <= 22
 type Habits = List<Habit> where it.size <= 30
 
-test "whatever a learner types, the rules hold, and good copies then finish the course" (
+test "whatever a learner types or chooses, the rules hold, and good copies then finish the course" (
   habits: Habits,
   seed: Int,
 ) {
@@ -110,6 +119,15 @@ test "whatever a learner types, the rules hold, and good copies then finish the 
       :confuses_k_with_m => sent.replace("K", "M")
       :types_h_for_k => sent.replace("K", "H")
       :anything(text) => text
+      :chooses(wpm) => {
+        is_shaky = before.characters.any(it => enrolled.hearings.missed(it) >= 5)
+        is_taken = 3 <= wpm <= (if is_shaky { before.pace.effective_wpm } else { 20 })
+        enrolled.choose_spacing(wpm) catch _ { expect not is_taken }
+        expect enrolled.level.pace.effective_wpm
+          == if is_taken { wpm } else { before.pace.effective_wpm }
+        expect enrolled.text() == sent
+        continue
+      }
     }
 
     _ = enrolled.answer(typed, edit rng)

@@ -741,6 +741,53 @@ test "someone who has no open exercise is refused a choice in the same way, what
   })
 }
 
+test "when a choice and a copy arrive together, one follows the other" {
+  with_server(() => {
+    path = add_course(koch_course)
+    ann = enrolled("ann", path)
+    issued = ann.get("{path}/exercise")
+    (marked, chosen) = simulate(only: [], () => {
+      tasks.all(() => send_copy(ann, path, issued, hear(issued)), () => choose(ann, path, 15))
+    })
+
+    speeds = (marked.int_at("result.effective_wpm"), speed_of(ann, path))
+    was_chosen_first = chosen.text_at("id") == issued.text_at("id")
+    expect speeds == if was_chosen_first { (15, 16) } else { (8, 15) }
+    expect ann.get("{path}/progress").int_at("learner.copies") == 1
+  })
+}
+
+test "a higher speed never slips past a copy that makes a character shaky" {
+  with_server(() => {
+    path = add_course(koch_course)
+    ann = enrolled("ann", path)
+    issued = ann.get("{path}/exercise")
+    (marked, chosen) = simulate(only: [], () => {
+      tasks.all(
+        () => send_copy(ann, path, issued, hear(issued).replace("K", "")),
+        () => choose(ann, path, 15),
+      )
+    })
+
+    outcome = (chosen.status(), marked.int_at("result.effective_wpm"), speed_of(ann, path))
+    expect outcome == (200, 15, 15) or outcome == (409, 8, 8)
+  })
+}
+
+test "whatever fails, an acknowledged choice is kept, and a late retry doesn't undo a later step" {
+  with_server(() => {
+    path = add_course(koch_course)
+    ann = enrolled("ann", path)
+    with_key = ann.with_header("idempotency-key", "first choice")
+    reply = simulate(() => choose(with_key, path, 15))
+    if reply.end is :status(200) { expect speed_of(ann, path) == 15 }
+
+    retried = choose(with_key, path, 15)
+    expect retried.status() == 200 and copy_well(ann, path) == "tighten_spacing"
+    expect choose(with_key, path, 15).body == retried.body and speed_of(ann, path) == 16
+  })
+}
+
 test "only the admin appoints and dismisses instructors, and removes members" {
   with_server(() => {
     (path, elmer, ivy) = (add_course(small_course), log_in("elmer"), sign_up("ivy"))
@@ -817,6 +864,16 @@ test "another learner can't tell that Ann has sent a copy" {
       () => send_copy(ann, path, issued, "KMK"),
     )
     _ = copy_well(bo, path)
+  })
+}
+
+test "another learner can't tell that Ann has chosen a speed" {
+  set_time_limit(5m)
+  two_worlds.run(with_server, worlds => {
+    path = add_course(small_course)
+    (ann, bo) = (enrolled("ann", path), enrolled("bo", path))
+    _ = worlds.secretly(owner: ann, outsiders: [bo, anonymous()], () => choose(ann, path, 15))
+    _ = choose(bo, path, 12)
   })
 }
 

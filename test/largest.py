@@ -104,6 +104,16 @@ def finish_course(course):
     assert practice(token, course, lambda heard: heard)["next"]["action"] == "review"
     card = call(token, "GET", f"{course}/progress")["report_card"]
     assert [entry["character"] for entry in card] == characters
+    choose_every_speed(token, course)
+
+
+def choose_every_speed(token, course):
+    exercise = call(token, "GET", f"{course}/exercise")
+    for wpm in range(3, 81):
+        chosen = call(token, "PUT", f"{course}/spacing", {"effective_wpm": wpm})
+        assert (chosen["effective_wpm"], chosen["timing"]["dot_ms"]) == (wpm, 15)
+        assert hear(chosen) == hear(exercise)
+    call(token, "PUT", f"{course}/spacing", {"effective_wpm": 81}, 400)
 
 
 def type_longest_copies(name, course):
@@ -111,6 +121,8 @@ def type_longest_copies(name, course):
     practice(token, course, lambda _: characters[0] * 501, 400)
     for _ in range(21):
         practice(token, course, lambda _: characters[199] * 500)
+    call(token, "PUT", f"{course}/spacing", {"effective_wpm": 3})
+    call(token, "PUT", f"{course}/spacing", {"effective_wpm": 4}, 409)
 
 
 server = start()
