@@ -133,6 +133,7 @@ pub spec fn Enrolment.is_one_copy_after(self, earlier: Enrolment) -> Bool {
   has_same_characters = now.characters == was.characters
   @copy_count == earlier.copy_count + 1
     and latest.exercise == earlier.exercise
+    and latest.pace == was.pace
     and kept == (if earlier.recent.size < 20 { earlier.recent } else { earlier.recent[1..] })
     and now.pace.character_wpm == was.pace.character_wpm
     and (has_same_characters
@@ -147,6 +148,20 @@ pub spec fn Enrolment.is_one_copy_after(self, earlier: Enrolment) -> Bool {
 
 // Sets the effective speed to one that the learner asks for, or fails with the reason why not.
 pub fn Enrolment.choose_spacing(edit self, effective_wpm: Int) {
+  spec was = old @level
+  spec fastest = if (old @hearings).has_shaky(was.characters) {
+    was.pace.effective_wpm
+  } else {
+    was.pace.character_wpm
+  }
+
+  claim succeeds == (3 <= effective_wpm <= fastest)
+  claim if succeeds {
+    @level.pace.effective_wpm == effective_wpm and @is_respacing_of(old self)
+  }
+
+  claim if fails { identical(self, old self) }
+
   character_wpm = @level.pace.character_wpm
   if effective_wpm < slowest_wpm or effective_wpm > character_wpm {
     fail error.with_field(
@@ -165,6 +180,22 @@ pub fn Enrolment.choose_spacing(edit self, effective_wpm: Int) {
   }
 
   @level.pace.effective_wpm = effective_wpm
+}
+
+// All that a choice of spacing may do.
+pub spec fn Enrolment.is_respacing_of(self, earlier: Enrolment) -> Bool {
+  // A new field won't compile until it's listed here.
+  Enrolment { level: was, exercise_id, exercise: open, recent, copy_count, hearings: heard } =
+    earlier
+  @exercise_id == exercise_id
+    and @exercise == open
+    and @recent == recent
+    and @copy_count == copy_count
+    and @hearings == heard
+    and @level.characters == was.characters
+    and @level.is_tightened_since_new_character == was.is_tightened_since_new_character
+    and @level.pace.character_wpm == was.pace.character_wpm
+    and (@level.pace.effective_wpm <= was.pace.effective_wpm or not heard.has_shaky(was.characters))
 }
 
 fn next_exercise(

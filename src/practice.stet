@@ -181,6 +181,16 @@ pub fn record_copy(
       and now.is_one_copy_after(was)
   }
 
+  // Any character that it introduces has a code.
+  claim if succeeds {
+    (old state).enrolment_at(key) is some(was)
+      and state.enrolment_at(key) is some(now)
+      and state.courses.row(received.course_id) is some(taught)
+      and every character in now.level.characters {
+        was.level.characters.has(character) or taught.alphabet.has(character)
+      }
+  }
+
   course_id = received.course_id
   var enrolled = access.own_enrolment(state, learner, course_id)
   if enrolled.exercise_id != received.exercise_id {
@@ -227,6 +237,30 @@ pub fn record_spacing(
   course_id: Str,
   effective_wpm: Int,
 ) -> ExerciseView {
+  spec key = (learner.id(), course_id)
+
+  claim if succeeds {
+    (old state).enrolment_at(key) is some(was)
+      and state.enrolment_at(key) is some(now)
+      and now.is_respacing_of(was)
+      and now.level.pace.effective_wpm == effective_wpm
+  }
+
+  // The reply plays the same exercise, in the same dots and dashes.
+  claim if succeeds {
+    (old state).enrolment_at(key) is some(was)
+      and state.enrolment_at(key) is some(now)
+      and state.courses.row(course_id) is some(taught)
+      and result.plays(now, taught)
+      and result.timing.dot_ms == was.level.pace.timing().dot_ms
+  }
+
+  // Nothing else changes, and a refusal changes nothing at all.
+  claim identical(state.courses, (old state).courses)
+    and identical(state.word_lists, (old state).word_lists)
+  claim state.enrolments.differs_only_at((old state).enrolments, key)
+  claim if fails { identical(state, old state) }
+
   var enrolled = access.own_enrolment(state, learner, course_id)
   taught = error.found(state.courses.get(course_id))
   enrolled.choose_spacing(effective_wpm)

@@ -14,6 +14,7 @@ pub type Question =
   | exercise(course_id: Text)
   | progress(course_id: Text, member: Member?)
   | marking(received: Received, next_id: Text, seed: Int)
+  | spacing(course_id: Text, effective_wpm: Int)
 
 type Answer = exercise(ExerciseView) | progress(Progress) | marked(Marked) | refused(error.Error)
 
@@ -27,6 +28,12 @@ fn answer(state: State, learner: Learner, question: Question) -> Answer {
 
       // allow(lost-edit): Only the reply is compared.
       Answer.marked(practice.record_copy(edit draft, learner, received, next_id, edit rng))
+    }
+    :spacing(course_id, effective_wpm) => {
+      var draft = copy state
+
+      // allow(lost-edit): Only the reply is compared.
+      Answer.exercise(practice.record_spacing(edit draft, learner, course_id, effective_wpm))
     }
   } catch refusal {
     Answer.refused(refusal)

@@ -157,9 +157,10 @@ pub State is saved_state.Stored {
     kept_one_at_a_time = tx.keeps_rule("speed and characters never rise together", one_at_a_time)
     proved require kept_one_at_a_time
 
-    // No route rewrites a learner's history, or moves them on by anything but a copy.
+    // No route rewrites a learner's history, or moves them on by anything but a copy or their own
+    // choice of spacing.
     if not tx.skips_proof {
-      proved require after.only_adds_copies_to(before)
+      proved require after.only_copies_or_respaces(before)
     }
 
     tx.guard_rule(
@@ -213,10 +214,10 @@ spec fn State.sounds_as_in(self, earlier: State) -> Bool {
   }
 }
 
-spec fn State.only_adds_copies_to(self, earlier: State) -> Bool {
+spec fn State.only_copies_or_respaces(self, earlier: State) -> Bool {
   every key: (Text, Text) {
     if earlier.enrolment_at(key) is some(was) and @enrolment_at(key) is some(now) {
-      now == was or now.is_one_copy_after(was)
+      now == was or now.is_one_copy_after(was) or now.is_respacing_of(was)
     }
   }
 }
