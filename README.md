@@ -93,6 +93,13 @@ A copy passes with at most one mistake in ten characters. The first row that fit
 It's spacing's turn once after each new character, and always when none is left, until the gaps are
 standard. NOTES.md has the finer rules.
 
+## Choosing a speed
+
+A learner can send `{"effective_wpm": 12}` to `PUT /courses/:id/spacing`, with any whole number from 3
+to their own character speed. Their open exercise keeps its id and text, and only its gaps change.
+It isn't a copy, and the coach goes on from that speed by the table above. While one of their
+characters is shaky, they may keep or lower their speed, but a higher one gets 409 `shaky`.
+
 ## What's proved, and what's tested
 
 The numbers are those of the rules in NOTES.md. A proof covers the calls that return, and trusts the
@@ -113,7 +120,8 @@ passes on the real caller and text, and the JSON that it writes, are only tested
    - It's up to the client to play the `focus` first.
 3. **Speed and characters never rise together.**
    - Proved for every route: a change that adds a character adds just one and leaves both speeds
-     alone, and only a copy that passed earns a character or more speed.
+     alone. Only a copy that passed earns a character. More speed takes such a copy too, or a choice
+     of spacing, which is a change of its own and may come straight after a new character.
    - Only tested: which step is chosen, and that good copies do finish a course.
 4. **A dash is three dots.**
    - Proved at every speed, of an exercise's signal and of its `focus`.
@@ -131,22 +139,25 @@ passes on the real caller and text, and the JSON that it writes, are only tested
      listed and in what order, and putting all of these into a reply.
 6. **An exercise is marked once, and its copy is kept.**
    - Proved: a well-formed copy is marked exactly when it names the learner's open exercise, which
-     the next then replaces. Every change to an enrolment, but for starting or deleting it, adds
-     one copy of the open exercise and keeps the 19 before it.
+     the next then replaces. Every change to an enrolment, but for starting or deleting it or
+     changing just its effective speed, adds one copy of the open exercise, at the speed that was in
+     force, and keeps the 19 before it.
    - Only tested: that the next exercise's id is a new one, and copies that race, are retried, or
      meet a crash, a power cut or a disk fault.
 7. **Results are private, and only instructors change a course.**
    - Proved for every route: only an instructor changes a course or its words, and only a learner
      changes their enrolment. Removing a member deletes theirs in their name.
    - Proved in src/privacy.stet: other people's enrolments make no difference to the exercise, the
-     marking or the progress that a learner gets, or to a refusal of one. It says nothing of timing.
+     marking, the progress or the choice of spacing that a learner gets, or to a refusal of one. It
+     says nothing of timing.
    - The compiler checks that only the functions listed in src/main.stet can open an enrolment.
    - Only tested: who may call each route, and that the other routes don't show that someone has
      enrolled or sent a copy.
 8. **A shaky character holds a learner back until they copy it.**
    - Proved for every route: if one of a learner's characters is shaky once a copy's hearings have
-     counted, they get no new character and no more speed. The step isn't `review` either. A
-     character's misses only fall after a copy in which it's marked correct at least once.
+     counted, they get no new character and no more speed. The step isn't `review` either, and they
+     can't choose more speed while it stays shaky. A character's misses only fall after a copy in
+     which it's marked correct at least once.
    - Only tested: that each miss is recorded, that the hearings are the last 20 in the order sent,
      and that the step is `relearn`, with its exercise.
 9. **A lost run makes nothing shaky.**
@@ -159,6 +170,17 @@ passes on the real caller and text, and the JSON that it writes, are only tested
     - Proved for every route: a copy whose marks have no mistakes but misses of one character leaves
       the speed at least as it was. If all the other characters are caught, and that one is only
       left out or typed as `*`, the marks are like that. Reading the `*` is only tested, as in rule 1.
+11. **Choosing a speed changes only the gaps.**
+    - Proved: a choice saves the speed that was asked for, and leaves the rest of the enrolment as it
+      was, with its character speed, open exercise, copies, hearings and spacing's turn. The reply
+      spells that exercise in the same codes, with dots and dashes as long as before. An enrolment
+      takes just the speeds from 3 to its character speed, or to its present one while a character
+      is shaky.
+    - Only tested: reading the number, each refusal's status and message, showing the new speed in
+      progress and the instructors' list, and choices that race, are retried or meet a fault.
+12. **A choice of spacing is for one learner in one course.**
+    - Proved: it changes no other enrolment, course or word list, and one that's refused changes
+      nothing at all.
 
 The report card, the order of `shaky`, `needs_help` and a course's list of characters are only tested.
 
