@@ -173,9 +173,9 @@ passes on the real caller and text, and the JSON that it writes, are only tested
 11. **Choosing a speed changes only the gaps.**
     - Proved: a choice saves the speed that was asked for, and leaves the rest of the enrolment as it
       was, with its character speed, open exercise, copies, hearings and spacing's turn. The reply
-      spells that exercise in the same codes, with dots and dashes as long as before. An enrolment
-      takes just the speeds from 3 to its character speed, or to its present one while a character
-      is shaky.
+      spells that exercise in the same codes, with dots and dashes as long as before. An enrolled
+      learner's choice is taken just when it's from 3 to their character speed, or to their present
+      speed while a character is shaky.
     - Only tested: reading the number, each refusal's status and message, showing the new speed in
       progress and the instructors' list, and choices that race, are retried or meet a fault.
 12. **A choice of spacing is for one learner in one course.**

@@ -148,14 +148,7 @@ pub spec fn Enrolment.is_one_copy_after(self, earlier: Enrolment) -> Bool {
 
 // Sets the effective speed to one that the learner asks for, or fails with the reason why not.
 pub fn Enrolment.choose_spacing(edit self, effective_wpm: Int) {
-  spec was = old @level
-  spec fastest = if (old @hearings).has_shaky(was.characters) {
-    was.pace.effective_wpm
-  } else {
-    was.pace.character_wpm
-  }
-
-  claim succeeds == (3 <= effective_wpm <= fastest)
+  claim succeeds == (old self).may_choose(effective_wpm)
   claim if succeeds {
     @level.pace.effective_wpm == effective_wpm and @is_respacing_of(old self)
   }
@@ -180,6 +173,11 @@ pub fn Enrolment.choose_spacing(edit self, effective_wpm: Int) {
   }
 
   @level.pace.effective_wpm = effective_wpm
+}
+
+pub spec fn Enrolment.may_choose(self, effective_wpm: Int) -> Bool {
+  3 <= effective_wpm <= @level.pace.character_wpm
+    and (effective_wpm <= @level.pace.effective_wpm or not @hearings.has_shaky(@level.characters))
 }
 
 // All that a choice of spacing may do.

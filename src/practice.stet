@@ -239,6 +239,11 @@ pub fn record_spacing(
 ) -> ExerciseView {
   spec key = (learner.id(), course_id)
 
+  claim succeeds
+    == ((old state).courses.has(course_id)
+      and (old state).enrolments.row(key)?.owner == learner.id()
+      and (old state).enrolment_at(key) is some(was)
+      and was.may_choose(effective_wpm))
   claim if succeeds {
     (old state).enrolment_at(key) is some(was)
       and state.enrolment_at(key) is some(now)
