@@ -102,21 +102,30 @@ characters is shaky, they may keep or lower their speed, but a higher one gets 4
 
 ## What's proved, and what's tested
 
-The numbers are those of the rules in NOTES.md. A proof covers the calls that return, and trusts the
-store and the other libraries. One about a reply stops at the record that's sent: that the route
-passes on the real caller and text, and the JSON that it writes, are only tested.
+The numbers are those of the rules in NOTES.md. These limits apply to several of them:
+
+- A proof covers the calls that return, and trusts the store and the other libraries.
+- That a route passes on the real caller and text, and the JSON that it writes, are only tested. So is
+  any part of a reply that isn't named below, such as `next`, or an exercise's id and stated speeds.
+- "Speed" is the number that's saved. That the durations come to that many words a minute is only
+  tested.
+- Reading a copy is proved if, apart from case and spaces, it has only characters that were sent.
+  Reading any other is only tested, as with `*`, an accent, ガ for its two parts or ß for ẞ.
+- **Rules 5, 8 and 9 are proved of a copy's marks, which may not be what really happened.** The marks
+  are the reading with the fewest mistakes. While a learner has few characters, a real lost run is
+  often marked partly as confusions or single misses, and those count against them. That can happen
+  if they guess, slip elsewhere in the line, type too many `*` or lose several runs, or if a run is
+  all one character, such as KK. REVIEWS.md has examples and figures.
 
 1. **One dropped character is one mistake.**
-   - Proved, from the typed text, in any case and with any spaces, to the saved marks and the reply's
-     marks and count: if a copy only leaves characters out, each is one mistake and all the others
-     are correct. For any copy, the marks cover the whole exercise with the fewest mistakes.
-   - Only tested: reading a text whose capitals aren't all characters that were sent, as with `*`, an
-     accent, ガ for its two parts or ß for ẞ, and choosing between equally good alignments (against a
-     search of them all). Turkish İ has to be typed as a capital.
+   - Proved, from the typed text to the saved marks and the reply's marks and count: if a copy only
+     leaves characters out, each is one mistake and all the others are correct. For any copy, the
+     marks cover the whole exercise with the fewest mistakes.
+   - Only tested: choosing between readings that have equally few mistakes.
 2. **A learner only hears what they've been introduced to.**
-   - Proved: a saved exercise has only the learner's characters, and a new one is its `focus`. Its
-     tones and silences spell exactly those characters' codes. Whichever route changes the data, a
-     character that a learner has met keeps its code, and no other in the course shares it.
+   - Proved: an exercise has only the learner's characters, and its tones and silences spell exactly
+     their codes. A new character is the `focus` of the next exercise. No route changes the code of a
+     character that a learner has met, or gives that code to another in the course.
    - It's up to the client to play the `focus` first.
 3. **Speed and characters never rise together.**
    - Proved for every route: a change that adds a character adds just one and leaves both speeds
@@ -125,64 +134,57 @@ passes on the real caller and text, and the JSON that it writes, are only tested
    - Only tested: which step is chosen, and that good copies do finish a course.
 4. **A dash is three dots.**
    - Proved at every speed, of an exercise's signal and of its `focus`.
-   - Only tested: that the durations come to the stated words a minute.
 5. **A lost run is never a confusion.**
    - Proved: every lost run in the marks is found, and the confusions are just the wrong characters
-     outside them. Only those count toward a drill or a listed confusion, and only those and single
-     misses count as a weak character's misses. Two correct characters in a row always lie between a
-     confusion and a lost run. Someone who leaves characters out or types `*`, and never guesses, has
-     no confusions.
-   - The proof starts from the marks, so the rule isn't guaranteed for someone who guesses. Two lucky
-     guesses in a row end a run, and a wrong guess beyond them counts as a confusion. That's common
-     while a learner has few characters. NOTES.md has the figures.
-   - Only tested: a run's `at`, when lost runs count as falling behind, which sticking points are
-     listed and in what order, and putting all of these into a reply.
+     outside them. Nothing in a lost run counts toward a drill, a listed confusion or a weak
+     character's misses. Two correct characters in a row always lie between a confusion and a lost run.
+   - Proved: a copy has no confusions if each sent character is typed correctly, left out or replaced
+     by one `*`, and nothing else is typed.
+   - Only tested: a run's `at`, when lost runs count as falling behind, and which sticking points are
+     listed and in what order.
 6. **An exercise is marked once, and its copy is kept.**
    - Proved: a well-formed copy is marked exactly when it names the learner's open exercise, which
-     the next then replaces. Every change to an enrolment, but for starting or deleting it or
-     changing just its effective speed, adds one copy of the open exercise, at the speed that was in
-     force, and keeps the 19 before it.
+     the next then replaces. The copy is saved at the speed that was in force, and the 19 before it
+     are kept. No route changes saved copies in any other way, except by deleting the enrolment.
    - Only tested: that the next exercise's id is a new one, and copies that race, are retried, or
      meet a crash, a power cut or a disk fault.
 7. **Results are private, and only instructors change a course.**
    - Proved for every route: only an instructor changes a course or its words, and only a learner
-     changes their enrolment. Removing a member deletes theirs in their name.
+     changes their enrolment. When a member is removed, the server acts as them to delete theirs.
    - Proved in src/privacy.stet: other people's enrolments make no difference to the exercise, the
      marking, the progress or the choice of spacing that a learner gets, or to a refusal of one. It
-     says nothing of timing.
+     says nothing of how long a reply takes.
    - The compiler checks that only the functions listed in src/main.stet can open an enrolment.
-   - Only tested: who may call each route, and that the other routes don't show that someone has
-     enrolled or sent a copy.
+   - Only tested: who may call each route, that a removed member's results really are deleted, and
+     that the other routes don't show that someone has enrolled or sent a copy.
 8. **A shaky character holds a learner back until they copy it.**
-   - Proved for every route: if one of a learner's characters is shaky once a copy's hearings have
-     counted, they get no new character and no more speed. The step isn't `review` either, and they
-     can't choose more speed while it stays shaky. A character's misses only fall after a copy in
-     which it's marked correct at least once.
+   - Proved for every route, while the learner stays enrolled: a copy that leaves one of their
+     characters shaky earns no new character and no more speed, and they can't choose more speed
+     while it stays shaky. Its misses only fall after a copy in which it's marked correct at least once.
+   - Proved: the coach doesn't choose `review` after such a copy.
    - Only tested: that each miss is recorded, that the hearings are the last 20 in the order sent,
      and that the step is `relearn`, with its exercise.
 9. **A lost run makes nothing shaky.**
    - Proved for every route: a copy adds no more misses to a character than its confusions and single
-     misses outside lost runs. That starts from the marks, so it doesn't cover a real run that isn't
-     marked as one (see "Shaky characters" and rule 5).
+     misses outside the lost runs that are marked.
    - Only tested: that a correct character in a lost run isn't a hearing, and the hearings that
      someone who was already enrolled starts with (test/upgrade.py).
 10. **Missing one character never slows a learner down.**
-    - Proved for every route: a copy whose marks have no mistakes but misses of one character leaves
-      the speed at least as it was. If all the other characters are caught, and that one is only
-      left out or typed as `*`, the marks are like that. Reading the `*` is only tested, as in rule 1.
+    - Proved for every route: a copy never lowers the speed if its only mistakes are that one
+      character was left out or replaced by `*`, however often.
 11. **Choosing a speed changes only the gaps.**
-    - Proved: a choice saves the speed that was asked for, and leaves the rest of the enrolment as it
-      was, with its character speed, open exercise, copies, hearings and spacing's turn. The reply
-      spells that exercise in the same codes, with dots and dashes as long as before. An enrolled
-      learner's choice is taken just when it's from 3 to their character speed, or to their present
-      speed while a character is shaky.
+    - Proved: an enrolled learner may choose any speed from 3 to their character speed, and no other.
+      While a character is shaky, the top of that range is their present speed.
+    - Proved: a choice saves that speed, and changes nothing else in the enrolment. The reply plays
+      the same exercise in the same codes, with dots and dashes as long as before.
     - Only tested: reading the number, each refusal's status and message, showing the new speed in
       progress and the instructors' list, and choices that race, are retried or meet a fault.
 12. **A choice of spacing is for one learner in one course.**
-    - Proved: it changes no other enrolment, course or word list, and one that's refused changes
+    - Proved: it changes no other enrolment, and no course or word list. One that's refused changes
       nothing at all.
 
 The report card, the order of `shaky`, `needs_help` and a course's list of characters are only tested.
 
 Checked on every write, and not proved: a course with learners keeps even the characters that none
-of them has met, and the limits on courses and word lists. test/largest.py runs the largest sizes.
+of them has met, and the limits on how many courses and word lists there are. test/largest.py runs
+the largest sizes.
