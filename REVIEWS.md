@@ -68,3 +68,75 @@ README.md or NOTES.md names each of these gaps, or one beside it. Each was tried
   If that name is already a member's, no admin is made, and only the log says so.
 - **Should a typed `i` count as `İ` where the alphabet has one?** A perfect copy in Turkish lower case
   got 26 mistakes and a drill.
+
+## 2027-01-08, a second look, at 08d3016
+
+The code is the same as above, so those three bugs and seven questions are still open.
+
+### What was tried
+This went where the first review didn't. All of it ran against the built server, and found nothing
+but what's listed below.
+- 3,600 copies by 12 learners, through all of the Koch course, against a separate model of the choice
+  between equal readings, a run's `at`, the sticking points, each exercise's length and focus, and the
+  course's list of characters. They agreed on every one.
+- Learners who keep one habit for 20 copies, such as swapping two characters or stopping early.
+- Every pair of speeds. The durations are within 3% of the stated speed, and a higher one never has
+  wider gaps.
+- Revising a course's order, speeds and unmet codes under a learner, and deleting its words.
+- Russian, Greek, Hebrew, Arabic, Thai, Georgian and German alphabets, and keys that are given twice.
+- Removals that race with enrolling or are followed by a kill, the admin acting on themself, 15 kills
+  and stops during 9,800 copies, a disk that refuses writes, and data from the build at db1207e.
+- A retry after 3,000 other writes and a restart, and listing 200 learners with 20 copies each of
+  1,500 marks (0.1 s).
+
+### Bugs, worst first
+
+**4. A beginner who has K and M the wrong way round is shown as copying them well.** As a new learner
+in the Koch course, type M for every K and K for every M, and leave nothing out.
+
+    sent   KKKMK KKMMM MKMKM MMMMK MMKKK KKMKK MKMMM KMKMM KMKKM MMKKK
+    typed  MMMKM MMKKK KMKMK KKKKM KKMMM MMKMM KMKKK MKMKK MKMMK KKMMM
+
+- Right: no lost run, both characters shaky, and a `drill`. They stay shaky while this goes on, and
+  three drills bring `needs_help`. SPEC.md says that confusions are told from lost runs, and rule 8
+  that only copying a character correctly makes it stop being shaky.
+- Got: 37 characters marked correct, one confusion, three lost runs and `widen_spacing`. The report
+  card has each character missed once in 19 hearings, so nothing is shaky.
+- Of 200 such learners, 187 did get a drill after their first copy, but 173 were shown a lost run and
+  60 had nothing shaky. After 20 such copies, 56 had been slowed down, and 61 had `needs_help` false,
+  without ever having recognized a character.
+- A third of the time (837 of 2,548), such a copy also cleared all that was shaky. This one took K from
+  8 misses to 3, and M from 5 to 4:
+
+      sent   KKKKM MKMMM KMMKM MKKKK KMKKM KMMMK KMMMK KKMMM KKKMM MMKMK
+      typed  MMMMK KMKKK MKKMK KMMMM MKMMK MKKKM MKKKM MMKKK MMMKK KKMKM
+
+- As in bug 1, these readings have the fewest mistakes, so that rule and rule 8 disagree. NOTES.md
+  warns of a false lost run for someone who mixes up 15%, but not that mistakes are counted as correct.
+
+**5. One account can hold hundreds of megabytes, and then other learners' retries lose their
+replies.** Sign up, enrol in one course, and keep sending 500 `Z`s as the copy, each time with a new
+`idempotency-key`.
+- Right: NOTES.md says that an account can hold about half a megabyte in each course, and that a retry
+  gets the first reply for a day, unless that reply was too large to keep.
+- Got: the server grew from 22 to 239 MB in 10,000 copies, which took 98 s. Without the header, it
+  grew to 27 MB. With `STET_MEMORY=512M`, it stopped growing at about half of that.
+- With `STET_MEMORY=128M`, after 3,000 such copies, another learner's perfect copy got 200, and its
+  immediate retry got 409 `already_done`. Retries worked again once the admin removed the stranger.
+  No copy was lost or refused, so this is the lesser bug.
+
+### For the owner to decide
+- **Should someone who's stuck at the slowest speed need help?** All 50 learners who typed just the
+  first 10 characters, 20 times over, ended at 3 wpm with nothing shaky and `needs_help` false. So did
+  all 30 who typed nothing. They get `repeat` from then on.
+- **Should a character that makes a learner lose the next one be found sooner?** With 8 characters,
+  leaving out each N and the character after it is a lost run, which says nothing of N. It did become
+  shaky for all 30 such learners, but 6 of them had been slowed from 14 to 3 wpm within 20 copies.
+- **Should a copy that's far too long count as hearings?** With K missed 20 times in 20, typing `KM`
+  50 times fails, but leaves K with no misses, and no longer shaky.
+- **Should what a keyboard substitutes be read as what was meant?** With `…` for `...`, an otherwise
+  perfect copy of the Koch exercise that introduces `.` got `widen_spacing` 23 times in 100. `’` for
+  `'`, full-width letters and hiragana for katakana are all wrong too.
+- **May two letters share a code?** Russian Ё is sent as Е, and a Hebrew final letter as the ordinary
+  one, but an alphabet can't say so. So a word list with ёж or שלום is refused whole (400), as is one
+  with a Greek accent.
