@@ -691,14 +691,45 @@ test "while a character is shaky, a learner may keep or lower their speed, but n
   })
 }
 
-test "a learner who has just got a new character may choose a higher speed" {
+test "a new character is first copied no faster than the copy that earned it" {
   with_server(() => {
     path = add_course(koch_course)
     ann = enrolled("ann", path)
     for _ in 0..2 { _ = copy_well(ann, path) }
-    chosen = choose(ann, path, 15)
-    expect chosen.int_at("effective_wpm") == 15 and chosen.text_at("characters") == "KMU"
-    expect chosen.text_at("focus.0.character") == "U"
+    open = ann.get("{path}/exercise")
+    expect open.text_at("characters") == "KMU" and open.int_at("effective_wpm") == 9
+    for wpm in [20, 10] {
+      refused = choose(ann, path, wpm)
+      expect refused.status() == 409 and refused.text_at("error") == "new_character"
+      expect ann.get("{path}/exercise").body == open.body
+    }
+
+    expect choose(ann, path, 21).status() == 400
+    expect choose(ann, path, 5).status() == 200 and choose(ann, path, 9).body == open.body
+    expect choose(ann, path, 10).status() == 409
+    kill()
+    start([])
+    expect choose(ann, path, 10).text_at("error") == "new_character"
+
+    expect practice_once(ann, path, heard => heard).int_at("result.effective_wpm") == 9
+    expect choose(ann, path, 20).status() == 200
+    expect choose(enrolled("bob", path), path, 20).status() == 200
+  })
+}
+
+test "a higher speed never slips past a copy that earns a character" {
+  with_server(() => {
+    path = add_course(koch_course)
+    ann = enrolled("ann", path)
+    _ = copy_well(ann, path)
+    issued = ann.get("{path}/exercise")
+    (marked, chosen) = simulate(only: [], () => {
+      tasks.all(() => send_copy(ann, path, issued, hear(issued)), () => choose(ann, path, 15))
+    })
+
+    expect marked.json_at("next") == add_u
+    outcome = (chosen.status(), marked.int_at("result.effective_wpm"), speed_of(ann, path))
+    expect outcome == (200, 15, 15) or outcome == (409, 9, 9)
   })
 }
 
