@@ -196,6 +196,24 @@ pub spec fn Enrolment.is_respacing_of(self, earlier: Enrolment) -> Bool {
     and (@level.pace.effective_wpm <= was.pace.effective_wpm or not heard.has_shaky(was.characters))
 }
 
+// Rule 3, from one copy to the next. `between` has the enrolment as the first copy left it, and
+// then as each choice did. `State.rules` proves that no route changes an enrolment in any other
+// way.
+pub proof fn no_copy_has_more_characters_and_more_speed(
+  before: Enrolment,
+  between: [Enrolment],
+  after: Enrolment,
+) {
+  require between.size >= 1 and between[0].is_one_copy_after(before)
+  require every i in 1..between.size { between[i].is_respacing_of(between[i - 1]) }
+  require after.is_one_copy_after(between[between.size - 1])
+  claim between[0].recent.last() is some(first)
+    and after.recent.last() is some(second)
+    and (between[between.size - 1].level.characters == before.level.characters
+      or (second.pace.effective_wpm <= first.pace.effective_wpm
+        and second.pace.character_wpm == first.pace.character_wpm))
+}
+
 fn next_exercise(
   step: Step,
   known: [Char],

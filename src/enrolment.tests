@@ -110,6 +110,7 @@ test "whatever a learner types or chooses, the rules hold, and good copies then 
   seed: Int,
 ) {
   var rng = random.new(seed), enrolled = Enrolment(koch(), "first", edit rng)
+  var last_copied: Level? = none
   for habit in habits {
     (sent, before) = (enrolled.text(), enrolled.level)
     typed: Text = match habit {
@@ -121,7 +122,15 @@ test "whatever a learner types or chooses, the rules hold, and good copies then 
       :anything(text) => text
       :chooses(wpm) => {
         is_shaky = before.characters.any(it => enrolled.hearings.missed(it) >= 5)
-        is_taken = 3 <= wpm <= (if is_shaky { before.pace.effective_wpm } else { 20 })
+        fastest = if last_copied is some(was) and was.characters != before.characters {
+          was.pace.effective_wpm
+        } else if is_shaky {
+          before.pace.effective_wpm
+        } else {
+          20
+        }
+
+        is_taken = 3 <= wpm <= fastest
         enrolled.choose_spacing(wpm) catch _ { expect not is_taken }
         expect enrolled.level.pace.effective_wpm
           == if is_taken { wpm } else { before.pace.effective_wpm }
@@ -135,6 +144,11 @@ test "whatever a learner types or chooses, the rules hold, and good copies then 
     expect "KMRSH".starts_with(known) and enrolled.text().bytes.all(letter => known.has(letter))
     expect enrolled.text().size >= 50
     expect known.size == before.characters.size or enrolled.level.pace == before.pace
+    if last_copied is some(was) and was.characters != before.characters {
+      expect before.pace.effective_wpm <= was.pace.effective_wpm
+    }
+
+    last_copied = before
   }
 
   for _ in 0..30 { _ = enrolled.answer(enrolled.text(), edit rng) }
