@@ -1,18 +1,13 @@
 # Notes
 
 ## Open questions
-- **May a learner choose a higher speed while one of their characters is shaky?** Not now. The ticket
-  on spacing allows any speed up to their character speed, but it doesn't lift rule 8, so that one
-  choice is refused. The other way would be for rule 8 to bind only the coach.
-- **May they choose a higher speed just after getting a new character?** Yes. A choice is a step of
-  its own that adds no character, so it keeps rule 3, though the new character is then first copied
-  at the higher speed. The other way would be to refuse it until that exercise has been copied.
+None.
 
 ## Rules that always hold
 1. If I drop one character, that's one mistake, and the rest of my line is still right.
 2. I'm never sent a character that I haven't been introduced to, and each one keeps the sound that
    it was introduced with.
-3. I never get more speed and more characters in the same step.
+3. From one of my copies to the next, I never get both more characters and more speed.
 4. A dash lasts exactly three dots, at every speed.
 5. What I lost by falling behind is never held against me as a confusion.
 6. Each exercise is marked once, and a copy that was acknowledged is never lost.
@@ -74,7 +69,11 @@
   only the gaps of their open exercise, and isn't a copy or spacing's turn. A copy is recorded at the
   speed that's in force when it's sent, and the coach goes on from there.
 - While a character is shaky, choosing a speed above the present one gets 409 `shaky`, even if it's
-  to undo a lower choice. A choice gets 401 or 404 before 400, and 400 before that 409.
+  to undo a lower choice.
+- Until the exercise that brings a new character has been copied, raising the speed above the last
+  copy's gets 409 `new_character`. A learner's first two characters aren't new in that sense. Someone
+  who had already chosen a higher speed under an earlier build may keep or lower it.
+- A choice gets 401 or 404 before 400, and 400 before either 409.
 - Only a learner's last 20 copies in each course are kept, and sticking points come from those. A
   character is weak if it was missed at least twice and over a tenth of the time, outside lost runs.
   A confusion is listed once it has happened twice.

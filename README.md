@@ -71,8 +71,8 @@ run can look like that, and its misses then count against the character. With 2 
 that happens to about half of the runs of two, a third of the runs of three and a tenth of the runs
 of five. With 12 characters, it's about 15%, 5% and 1%.
 
-Data from before hearings were remembered opens as it is, and each learner starts with the hearings
-in their kept copies. Going back to such an earlier build takes a backup.
+Data from earlier builds opens as it is. If it's from before hearings were remembered, each learner
+starts with the hearings in their kept copies. Going back to an earlier build takes a backup.
 
 ## The next step
 
@@ -98,7 +98,9 @@ standard. NOTES.md has the finer rules.
 A learner can send `{"effective_wpm": 12}` to `PUT /courses/:id/spacing`, with any whole number from 3
 to their own character speed. Their open exercise keeps its id and text, and only its gaps change.
 It isn't a copy, and the coach goes on from that speed by the table above. While one of their
-characters is shaky, they may keep or lower their speed, but a higher one gets 409 `shaky`.
+characters is shaky, they may keep or lower their speed, but a higher one gets 409 `shaky`. Until
+they've copied the exercise that brings a new character, raising it above their last copy's gets 409
+`new_character`.
 
 ## What's proved, and what's tested
 
@@ -130,8 +132,11 @@ The numbers are those of the rules in NOTES.md. These limits apply to several of
 3. **Speed and characters never rise together.**
    - Proved for every route: a change that adds a character adds just one and leaves both speeds
      alone. Only a copy that passed earns a character. More speed takes such a copy too, or a choice
-     of spacing, which is a change of its own and may come straight after a new character.
-   - Only tested: which step is chosen, and that good copies do finish a course.
+     of spacing.
+   - Proved from one copy to the next, whatever is chosen between them: if the learner has more
+     characters at the second, it's recorded at no higher a speed than the first.
+   - Only tested: which step is chosen, that good copies do finish a course, and finding who has a
+     new character in an earlier build's data. A speed that was chosen under that build stands.
 4. **A dash is three dots.**
    - Proved at every speed, of an exercise's signal and of its `focus`.
 5. **A lost run is never a confusion.**
@@ -174,7 +179,8 @@ The numbers are those of the rules in NOTES.md. These limits apply to several of
       character was left out or replaced by `*`, however often.
 11. **Choosing a speed changes only the gaps.**
     - Proved: an enrolled learner may choose any speed from 3 to their character speed, and no other.
-      While a character is shaky, the top of that range is their present speed.
+      While a character is shaky, the top of that range is their present speed. While one is new,
+      it's their last copy's speed, or their present one if that's higher.
     - Proved: a choice saves that speed, and changes nothing else in the enrolment. The reply plays
       the same exercise in the same codes, with dots and dashes as long as before.
     - Only tested: reading the number, each refusal's status and message, showing the new speed in

@@ -20,7 +20,8 @@ pub type Enrolment {
   pub readonly exercise: Exercise,
   pub readonly recent: List<Attempt> = [],  // oldest first
   pub readonly copy_count: Int = 0,
-  pub readonly hearings: Hearings,  // These outlast the copies that they came from.
+  pub readonly hearings: Hearings,               // These outlast the copies that they came from.
+  pub readonly has_new_character: Bool = false,  // The open exercise is the one that brings it.
 }
   // allow(slow-guard): An exercise is one line long, and an alphabet has at most 200 characters.
   claim @exercise.uses_only(@level.characters)
@@ -28,12 +29,52 @@ pub type Enrolment {
 pub Enrolment is Equal
 
 pub Enrolment is store.Row {
+  version = 3
+  fn upgrade(take old: EnrolmentV2) -> Enrolment {
+    has_new_character = old.has_new_character()
+    EnrolmentV2 { level, exercise_id, exercise: open, recent, copy_count, hearings: heard } =
+      take old
+    Enrolment {
+      level,
+      exercise_id,
+      exercise: open,
+      recent,
+      copy_count,
+      hearings: heard,
+      has_new_character,
+    }
+  }
+}
+
+// An enrolment as it was saved before it said whether its open exercise brings a character.
+type EnrolmentV2 {
+  level: Level,
+  exercise_id: Text,
+  exercise: Exercise,
+  recent: List<Attempt> = [],
+  copy_count: Int = 0,
+  hearings: Hearings,
+}
+  // allow(slow-guard): It's as short as an Enrolment's.
+  claim @exercise.uses_only(@level.characters)
+
+pub EnrolmentV2 is store.Row {
   version = 2
-  fn upgrade(take old: EnrolmentV1) -> Enrolment {
+  fn upgrade(take old: EnrolmentV1) -> EnrolmentV2 {
     hearings = Hearings.of(old.recent)
     EnrolmentV1 { level, exercise_id, exercise: open, recent, copy_count } = take old
-    Enrolment { level, exercise_id, exercise: open, recent, copy_count, hearings }
+    EnrolmentV2 { level, exercise_id, exercise: open, recent, copy_count, hearings }
   }
+}
+
+// Ordinary groups always have the newest character in their focus. So if it isn't new, it's only
+// missing from the kept copies after a long series of drills, relearnings or tighter words.
+fn EnrolmentV2.has_new_character(self) -> Bool {
+  latest = @recent.last() else return false
+  newest = @level.characters[@level.characters.size - 1]
+  not @recent.any(copied => copied.exercise.focus.has(newest))
+    and latest.exercise.kind is not :random(:drill | :relearn)
+    and not @level.is_tightened_since_new_character
 }
 
 // An enrolment as it was saved before hearings were remembered.
@@ -121,6 +162,7 @@ pub fn Enrolment.submit(
   @level.apply(step)
   @exercise = next_exercise(step, @level.characters, @recent, @hearings, vocabulary, edit rng)
   @exercise_id = next_id
+  @has_new_character = step is :add_character(_)
   Outcome { attempt: copied, step }
 }
 
@@ -136,6 +178,7 @@ pub spec fn Enrolment.is_one_copy_after(self, earlier: Enrolment) -> Bool {
     and latest.pace == was.pace
     and kept == (if earlier.recent.size < 20 { earlier.recent } else { earlier.recent[1..] })
     and now.pace.character_wpm == was.pace.character_wpm
+    and @has_new_character == not has_same_characters
     and (has_same_characters
       or (now.pace == was.pace
         and @exercise.focus.size == 1
@@ -172,28 +215,55 @@ pub fn Enrolment.choose_spacing(edit self, effective_wpm: Int) {
     )
   }
 
+  if is_tighter
+      and @has_new_character
+      and @recent.last() is some(latest)
+      and effective_wpm > latest.pace.effective_wpm {
+    fail error.conflict(
+      "you can't choose a higher speed than your last copy's until you've copied your new character",
+      code: "new_character",
+    )
+  }
+
   @level.pace.effective_wpm = effective_wpm
 }
 
 pub spec fn Enrolment.may_choose(self, effective_wpm: Int) -> Bool {
   3 <= effective_wpm <= @level.pace.character_wpm
-    and (effective_wpm <= @level.pace.effective_wpm or not @hearings.has_shaky(@level.characters))
+    and (effective_wpm <= @level.pace.effective_wpm or @may_rise_to(effective_wpm))
+}
+
+spec fn Enrolment.may_rise_to(self, effective_wpm: Int) -> Bool {
+  not @hearings.has_shaky(@level.characters)
+    and if @has_new_character and @recent.last() is some(latest) {
+      effective_wpm <= latest.pace.effective_wpm
+    }
 }
 
 // All that a choice of spacing may do.
 pub spec fn Enrolment.is_respacing_of(self, earlier: Enrolment) -> Bool {
   // A new field won't compile until it's listed here.
-  Enrolment { level: was, exercise_id, exercise: open, recent, copy_count, hearings: heard } =
-    earlier
+  Enrolment {
+    level: was,
+    exercise_id,
+    exercise: open,
+    recent,
+    copy_count,
+    hearings: heard,
+    has_new_character,
+  } = earlier
+
   @exercise_id == exercise_id
     and @exercise == open
     and @recent == recent
     and @copy_count == copy_count
     and @hearings == heard
+    and @has_new_character == has_new_character
     and @level.characters == was.characters
     and @level.is_tightened_since_new_character == was.is_tightened_since_new_character
     and @level.pace.character_wpm == was.pace.character_wpm
-    and (@level.pace.effective_wpm <= was.pace.effective_wpm or not heard.has_shaky(was.characters))
+    and (@level.pace.effective_wpm <= was.pace.effective_wpm
+      or earlier.may_rise_to(@level.pace.effective_wpm))
 }
 
 // Rule 3, from one copy to the next. `between` has the enrolment as the first copy left it, and
@@ -212,6 +282,25 @@ pub proof fn no_copy_has_more_characters_and_more_speed(
     and (between[between.size - 1].level.characters == before.level.characters
       or (second.pace.effective_wpm <= first.pace.effective_wpm
         and second.pace.character_wpm == first.pace.character_wpm))
+
+  choices_keep_to_the_last_copy(between, between.size - 1)
+}
+
+proof fn choices_keep_to_the_last_copy(between: [Enrolment], count: Int) {
+  decreases count
+  require 0 <= count < between.size
+  require every i in 1..between.size { between[i].is_respacing_of(between[i - 1]) }
+
+  spec (was, now) = (between[0], between[count])
+  claim now.level.characters == was.level.characters
+    and now.level.pace.character_wpm == was.level.pace.character_wpm
+    and now.recent == was.recent
+    and now.has_new_character == was.has_new_character
+  claim if was.has_new_character and was.recent.last()?.pace == was.level.pace {
+    now.level.pace.effective_wpm <= was.level.pace.effective_wpm
+  }
+
+  if count > 0 { choices_keep_to_the_last_copy(between, count - 1) }
 }
 
 fn next_exercise(

@@ -93,6 +93,40 @@ test "a finished course alternates words with groups, and keeps the last twenty 
   expect enrolled.copy_count == 22 and enrolled.recent.size == 20
 }
 
+// What the upgrade makes of this enrolment, if it was saved without `has_new_character`.
+fn Enrolment.is_upgraded_as_it_is(self) -> Bool {
+  saved = EnrolmentV2 {
+    level: @level,
+    exercise_id: @exercise_id,
+    exercise: @exercise,
+    recent: @recent,
+    copy_count: @copy_count,
+    hearings: @hearings,
+  }
+
+  Enrolment.upgrade(saved) == self
+}
+
+test "an upgrade doesn't take the newest character for new because it has long been out of focus" {
+  var rng = random.new(1), enrolled = Enrolment(koch(), "first", edit rng)
+  for _ in 0..2 { _ = enrolled.answer(enrolled.text(), edit rng) }
+  expect enrolled.has_new_character and enrolled.is_upgraded_as_it_is()
+  typed_for_k = each("*", "M")
+  for _ in 0..22 {
+    _ = enrolled.answer(enrolled.text().replace("K", typed_for_k), edit rng)
+  }
+
+  expect not enrolled.has_new_character and enrolled.is_upgraded_as_it_is()
+
+  enrolled = graduate(edit rng)
+  for _ in 0..22 {
+    enrolled.choose_spacing(3)
+    expect enrolled.answer(enrolled.text(), edit rng) == :tighten_spacing
+  }
+
+  expect not enrolled.has_new_character and enrolled.is_upgraded_as_it_is()
+}
+
 type Habit =
   | perfect
   | blank
@@ -112,6 +146,7 @@ test "whatever a learner types or chooses, the rules hold, and good copies then 
   var rng = random.new(seed), enrolled = Enrolment(koch(), "first", edit rng)
   var last_copied: Level? = none
   for habit in habits {
+    expect enrolled.is_upgraded_as_it_is()
     (sent, before) = (enrolled.text(), enrolled.level)
     typed: Text = match habit {
       :perfect => sent

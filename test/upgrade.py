@@ -1,31 +1,45 @@
 #!/usr/bin/env python3
-"""Starts the built server on data that it wrote before it remembered hearings.
-
-In golden/before-hearings, Ann has left out all 25 Ks of her first exercise in the Koch course. That
-was taken for three lost runs, and slowed her down. A scene can't use it, as it has real passwords.
-"""
+"""Starts the built server on data that earlier builds wrote. A scene can't, as it has real passwords."""
 import json
 import os
 import pathlib
 import shutil
 import subprocess
+import urllib.error
 import urllib.request
 
 
-def start():
-    server = subprocess.Popen([os.environ["PROGRAM"]], env=os.environ | {"DATA": "data"},
+def start(data):
+    server = subprocess.Popen([os.environ["PROGRAM"]], env=os.environ | {"DATA": data},
                               stdout=subprocess.PIPE, stderr=subprocess.DEVNULL)
     assert server.stdout.readline(), "the server didn't start"
     return server
 
 
-def call(token, path, body=None):
+def start_on_copy_of(golden):
+    shutil.copytree(pathlib.Path(__file__).resolve().parents[1] / "golden" / golden, golden)
+    return start(golden)
+
+
+def call(token, path, body=None, method=None):
     headers = {"content-type": "application/json"}
     if token:
         headers["authorization"] = f"Bearer {token}"
     data = None if body is None else json.dumps(body).encode()
-    request = urllib.request.Request(os.environ["URL"] + path, data, headers)
+    request = urllib.request.Request(os.environ["URL"] + path, data, headers, method=method)
     return json.load(urllib.request.urlopen(request, timeout=60))
+
+
+def log_in(name):
+    return call(None, "/login", {"name": name, "password": f"{name} password"})["token"]
+
+
+def choose(token, course, wpm):
+    """Returns the learner's new speed, or the error that refused it."""
+    try:
+        return call(token, f"{course}/spacing", {"effective_wpm": wpm}, "PUT")["effective_wpm"]
+    except urllib.error.HTTPError as refusal:
+        return json.load(refusal)["error"]
 
 
 def card(k_missed, is_k_shaky):
@@ -33,10 +47,11 @@ def card(k_missed, is_k_shaky):
             {"character": "M", "heard": 20, "missed": 0, "shaky": False}]
 
 
-shutil.copytree(pathlib.Path(__file__).resolve().parents[1] / "golden/before-hearings", "data")
-server = start()
+# Ann has left out all 25 Ks of her first exercise in the Koch course. That was taken for three lost
+# runs, and slowed her down.
+server = start_on_copy_of("before-hearings")
 try:
-    ann = call(None, "/login", {"name": "ann", "password": "ann password"})["token"]
+    ann = log_in("ann")
     course = "/courses/" + call(ann, "/courses")["courses"][0]["id"]
     exercise = call(ann, f"{course}/exercise")
     assert exercise["id"] == "06648a412c80e08df37c5a333756779e"
@@ -55,8 +70,20 @@ try:
     # The journal now has her enrolment in both versions.
     server.kill()
     server.wait()
-    server = start()
+    server = start("before-hearings")
     progress = call(ann, f"{course}/progress")
     assert progress["report_card"] == card(0, False) and progress["learner"]["shaky"] == ""
+finally:
+    server.kill()
+    server.wait()
+
+# Ann, Bob and Cy have each earned U at 9 wpm. Bob has since chosen 20, and Cy has sent an empty copy.
+server = start_on_copy_of("before-new-character")
+try:
+    ann, bob, cy = log_in("ann"), log_in("bob"), log_in("cy")
+    course = "/courses/" + call(ann, "/courses")["courses"][0]["id"]
+    assert [choose(ann, course, wpm) for wpm in (10, 5, 9)] == ["new_character", 5, 9]
+    assert [choose(bob, course, wpm) for wpm in (20, 15, 16)] == [20, 15, "new_character"]
+    assert choose(cy, course, 20) == 20
 finally:
     server.kill()

@@ -1,0 +1,1 @@
+Ѕ:$ЫAа—\cца{L?ъ"шЎ·УПЊ_БўЃOx€
