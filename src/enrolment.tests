@@ -1,3 +1,4 @@
+import json
 import ./morse
 
 fn koch() -> Course {
@@ -91,6 +92,50 @@ test "a finished course alternates words with groups, and keeps the last twenty 
   }
 
   expect enrolled.copy_count == 22 and enrolled.recent.size == 20
+}
+
+const sample_course: [u8] = embed "../samples/koch.json"
+const line_a: Str = "KMKMM KKKMM MKMKM KKKKM KKKMM MKMKM KKMMM KKMMM MMKKK KMKMM"
+
+fn beginner() -> Enrolment {
+  var rng = random.new(1)
+  Enrolment(json.decode<course.Draft>(sample_course).to_course(), "first", edit rng)
+}
+
+// Sends a copy, supposing that the open exercise was `line`.
+fn Enrolment.copy_line(edit self, line: Str, typed: Str) -> Outcome {
+  var rng = random.new(1)
+  @exercise.words = line.words().map(word => word.char_list())
+  taught = json.decode<course.Draft>(sample_course).to_course()
+  @submit(typed, taught, () => [], "next", Moment.epoch(), edit rng)
+}
+
+test "a beginner who loses the end of every group is slowed down, and no character is blamed" {
+  var enrolled = beginner()
+  outcome =
+    enrolled.copy_line(line_a, "KMK** KKK** MKM** KKK** KKK** MKM** KKM** KKM** MMK** KMK**")
+  found = outcome.attempt.diagnosis()
+  expect found.mistakes() == 20 and found.dropped.is_empty()
+  expect found.lost_runs.map(run => run.mistakes) == List.filled(10, 2)
+  expect enrolled.hearings.shaky(['K', 'M']).is_empty()
+  expect outcome.step == :widen_spacing and enrolled.level.pace.effective_wpm == 7
+}
+
+test "a beginner who stops halfway, with one slip, is slowed down, and no character is blamed" {
+  var enrolled = beginner()
+  outcome = enrolled.copy_line(line_a, "KMKMM MKKMM MKMKM KKKKM KKKMM")
+  found = outcome.attempt.diagnosis()
+  expect found.mistakes() == 25 and found.lost() == 25 and found.lost_runs.size == 4
+  expect enrolled.hearings.missed('K') == 0 and enrolled.hearings.missed('M') == 0
+  expect outcome.step == :widen_spacing and enrolled.level.pace.effective_wpm == 7
+}
+
+test "a beginner who misses only K has no lost run, and relearns it at the same speed" {
+  var enrolled = beginner()
+  outcome = enrolled.copy_line(line_a, line_a.replace("K", "*"))
+  expect outcome.attempt.diagnosis().lost_runs.is_empty()
+  expect enrolled.hearings.heard('K') == 20 and enrolled.hearings.missed('K') == 20
+  expect outcome.step == :relearn('K') and enrolled.level.pace.effective_wpm == 8
 }
 
 // What the upgrade makes of this enrolment, if it was saved without `has_new_character`.
