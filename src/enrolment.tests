@@ -130,6 +130,29 @@ test "a beginner who stops halfway, with one slip, is slowed down, and no charac
   expect outcome.step == :widen_spacing and enrolled.level.pace.effective_wpm == 7
 }
 
+type Letter = k | m
+type Letters = List<Letter> where 2 <= it.size <= 5
+data Group { caught: Letters, lost: Letters }
+type Groups = List<Group> where it.size <= 6
+
+fn spelled(letters: [Letter]) -> Text { letters.map(letter => letter.name.upper_ascii()).join("") }
+
+// One of the runs has both characters, so the copy can't be put down to trouble with either.
+test "whichever runs a beginner loses, each is found, and none counts against a character" (
+  before: Groups,
+  after: Groups,
+) {
+  groups = before + [Group { caught: [:k, :m], lost: [:m, :k] }] + after
+  line = groups.map(group => spelled(group.caught + group.lost)).join(" ")
+  typed = groups.map(group => spelled(group.caught) + "*".repeat(group.lost.size)).join(" ")
+  var enrolled = beginner()
+  outcome = enrolled.copy_line(line, typed)
+  expect enrolled.hearings.missed('K') == 0 and enrolled.hearings.missed('M') == 0
+  expect outcome.attempt.diagnosis().lost_runs.map(run => course.text_of(run.characters))
+    == groups.map(group => spelled(group.lost))
+  expect outcome.step == :widen_spacing
+}
+
 test "a beginner who misses only K has no lost run, and relearns it at the same speed" {
   var enrolled = beginner()
   outcome = enrolled.copy_line(line_a, line_a.replace("K", "*"))
