@@ -25,8 +25,9 @@ None.
 - A lost run needs two sent characters in a row that weren't caught, at least one of them missed. It
   takes in the mistakes on either side, as far as two correct characters in a row. Each character
   in it that's wrong or missed is one of its `mistakes`, and guesses in it aren't confusions.
-- A stretch whose only mistakes are misses (left out or `*`) of one and the same character isn't a
-  lost run. Those are single misses. An extra character is another mistake, so with one it's a run.
+- A stretch whose only mistakes are misses (left out or `*`) of one and the same character is a lost
+  run only if the copy has another that's more than that. Otherwise those are single misses. An extra
+  character is another mistake, so with one it's a run.
 - Outside a lost run, wrong characters in a row are each a confusion.
 - A copy doesn't say which characters were guesses, so rule 5 can fail for someone who guesses. If 10
   characters are lost and 7 guessed, a false confusion shows in about 50% of copies with 2 characters
@@ -45,7 +46,8 @@ None.
 - Each time a character is sent outside a lost run is a hearing of it, which is missed if it was left
   out, typed as `*` or confused. A learner's last 20 hearings of each character are remembered, even
   once their copies aren't, until the learner leaves the course. Someone who enrolled before hearings
-  were remembered starts with those in their kept copies.
+  were remembered starts with those in their kept copies, as they were first counted.
+- Old copies are shown by today's rules, but a report card is never recounted.
 - A character is shaky while at least five of those hearings were missed. The shakiest has the most
   misses, and on a tie it's the one introduced first. A copy's hearings count before its next step is
   chosen.

@@ -66,13 +66,20 @@ gives `heard`, `missed` and `shaky` for each of their characters. Their summary'
 shaky ones, with the most missed first, and `needs_help` is true while one of those was the focus of
 at least three `relearn` or `drill` exercises in their last 20 copies.
 
-Misses of one and the same character, such as JJ, aren't a lost run. With few characters, a real lost
-run can look like that, and its misses then count against the character. With 2 characters learned,
-that happens to about half of the runs of two, a third of the runs of three and a tenth of the runs
-of five. With 12 characters, it's about 15%, 5% and 1%.
+Misses of one and the same character, such as JJ, are a lost run only if the copy has another run
+that's more than that. A copy can't always settle this, so the rule can be wrong in both directions:
+
+- If each run that a learner loses is all one character, its misses count against that character.
+  For a copy's only run, with 2 characters learned, that happens to about half of the runs of two, a
+  third of the runs of three and a tenth of the runs of five. With 12 characters, it's about 15%, 5%
+  and 1%. Losing just the last character of each group is never a run.
+- Someone who really can't catch a character, and loses another beside it, looks as if they fell
+  behind. A beginner who misses every K and one M is slowed down, with nothing shaky yet, after about
+  three such first copies in four.
 
 Data from earlier builds opens as it is. If it's from before hearings were remembered, each learner
-starts with the hearings in their kept copies. Going back to an earlier build takes a backup.
+starts with the hearings in their kept copies. Old copies are shown by today's rules, but report cards
+aren't recounted. Going back to an earlier build takes a backup.
 
 ## The next step
 
@@ -116,8 +123,8 @@ The numbers are those of the rules in NOTES.md. These limits apply to several of
 - **Rules 5, 8 and 9 are proved of a copy's marks, which may not be what really happened.** The marks
   are the reading with the fewest mistakes. While a learner has few characters, a real lost run is
   often marked partly as confusions or single misses, and those count against them. That can happen
-  if they guess, slip elsewhere in the line, type too many `*` or lose several runs, or if a run is
-  all one character, such as KK. REVIEWS.md has examples and figures.
+  if they guess, slip elsewhere in the line, type too many `*` or lose several runs, or if each run is
+  all one character, such as KK.
 
 1. **One dropped character is one mistake.**
    - Proved, from the typed text to the saved marks and the reply's marks and count: if a copy only

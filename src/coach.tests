@@ -1,4 +1,4 @@
-import ./samples { as_drill, copy_short_by, copy_with, perfect_copy, restyled }
+import ./samples { as_drill, copy_short_by, copy_with, hearings_of, perfect_copy, restyled }
 
 const h_and_s = Pair { first: 'H', second: 'S' }
 
@@ -8,13 +8,13 @@ fn level_at(effective_wpm: morse.Wpm) -> Level {
 
 // The step for someone who has no shaky character, whatever their copies are like.
 fn steady_step(level: Level, teaching_order: Str, recent: [Attempt]) -> Step {
-  next_step(level, teaching_order.char_list(), recent, Hearings.of([]))
+  next_step(level, teaching_order.char_list(), recent, Hearings())
 }
 
 fn step_after(recent: [Attempt]) -> Step { steady_step(level_at(8), "KMRSHUA", recent) }
 
 fn step_after_hearing(recent: [Attempt]) -> Step {
-  next_step(level_at(8), "KMRSHUA".char_list(), recent, Hearings.of(recent))
+  next_step(level_at(8), "KMRSHUA".char_list(), recent, hearings_of(recent))
 }
 
 test "good copies tighten the spacing and add characters in turn, until neither is left" {

@@ -34,17 +34,19 @@ pub fn diagnose(marks: [Mark]) -> Diagnosis {
   claim every confusion in result.confusions { is_in(marks, confusion) }
 
   // Every lost run is found, whole. The confusions and single misses are just those outside them.
-  claim result.sorts(stretches_in(marks))
+  claim result.sorts(stretches_in(marks), shows_mixed_loss(marks))
 
   // One correct character may be luck, so it takes two in a row to part a guess from a lost run.
   claim every confusion in result.confusions { is_clear_of_losses(marks, confusion) }
 
+  is_behind = has_mixed_run(marks)
   spec var judged: [[Mark]] = []
   var diagnosis = Diagnosis {}, stretch = List<Mark>(), at: Size = 0
   for done, mark in marks {
     invariant total(diagnosis) + alignment.mistakes_in(stretch)
       == alignment.mistakes_in(marks[..done])
-    invariant stretches_before(marks, done) == judged + [stretch] and diagnosis.sorts(judged)
+    invariant stretches_before(marks, done) == judged + [stretch]
+      and diagnosis.sorts(judged, is_behind)
 
     // The open stretch is the latest marks.
     invariant stretch.size <= done and stretch == marks[done - stretch.size..done]
@@ -53,17 +55,17 @@ pub fn diagnose(marks: [Mark]) -> Diagnosis {
     invariant stretch.size == done or ends_stretch(marks, done - stretch.size - 1)
 
     if is_between_stretches(marks, done) {
-      proof confusions_are_clear_of_losses(marks, stretch, done)
+      proof confusions_are_clear_of_losses(marks, stretch, done, is_behind)
       spec judged = judged + [stretch]
-      at += diagnosis.add_stretch(stretch, at) + 1
+      at += diagnosis.add_stretch(stretch, at, is_behind) + 1
       stretch.clear()
     } else {
       stretch.push(mark)
     }
   }
 
-  proof confusions_are_clear_of_losses(marks, stretch, marks.size)
-  _ = diagnosis.add_stretch(stretch, at)
+  proof confusions_are_clear_of_losses(marks, stretch, marks.size, is_behind)
+  _ = diagnosis.add_stretch(stretch, at, is_behind)
   diagnosis
 }
 
@@ -78,28 +80,67 @@ pub fn outside_lost_runs(marks: [Mark]) -> List<Mark> {
       == times_missed(marks, character)
   }
 
+  outside = outside_runs(marks, is_behind: has_mixed_run(marks))
+  proof uncaught_is_missed_or_confused(outside)
+  outside
+}
+
+// Unless the learner `is_behind`, this keeps the runs that are all misses of one character.
+pub fn outside_runs(marks: [Mark], is_behind: Bool) -> List<Mark> {
+  claim result.filter_map(mark => as_confusion(mark))
+    == stretches_in(marks).flat_map(stretch => confused_in(stretch, is_behind))
+  claim result.filter_map(mark => as_missed(mark))
+    == stretches_in(marks).flat_map(stretch => dropped_in(stretch, is_behind))
+  claim every mark in result { marks.has(mark) }
+  claim if not is_behind and any character: Char { only_misses_of(marks, character) } {
+    result == marks
+  }
+
   spec var judged: [[Mark]] = []
   var outside = List<Mark>(), start: Size = 0
   for done, mark in marks {
     invariant start <= done and stretches_before(marks, done) == judged + [marks[start..done]]
     invariant outside.filter_map(each => as_confusion(each))
-      == judged.flat_map(stretch => confused_in(stretch))
+      == judged.flat_map(stretch => confused_in(stretch, is_behind))
     invariant outside.filter_map(each => as_missed(each))
-      == judged.flat_map(stretch => dropped_in(stretch))
+      == judged.flat_map(stretch => dropped_in(stretch, is_behind))
     invariant every character: Char {
-      if only_misses_of(marks, character) { outside == marks[..start] }
+      if not is_behind and only_misses_of(marks, character) { outside == marks[..start] }
     }
 
     if not is_between_stretches(marks, done) { continue }
-    if not fell_behind_in(marks[start..done]) { outside.extend(marks[start..done]) }
+    if not fell_behind_in(marks[start..done], is_behind) { outside.extend(marks[start..done]) }
     spec judged = judged + [marks[start..done]]
     outside.push(mark)
     start = done + 1
   }
 
-  if not fell_behind_in(marks[start..]) { outside.extend(marks[start..]) }
-  proof uncaught_is_missed_or_confused(outside)
+  if not fell_behind_in(marks[start..], is_behind) { outside.extend(marks[start..]) }
   outside
+}
+
+// Whether the copy has a lost run that's more than misses of one character, which shows that the
+// learner is behind.
+fn has_mixed_run(marks: [Mark]) -> Bool {
+  claim result == shows_mixed_loss(marks)
+  claim if any character: Char { only_misses_of(marks, character) } { not result }
+
+  spec var judged: [[Mark]] = []
+  var is_found = false, start: Size = 0
+  for done in 0..marks.size {
+    invariant start <= done and stretches_before(marks, done) == judged + [marks[start..done]]
+    invariant is_found == judged.any(stretch => is_lost(stretch, is_behind: false))
+    invariant every character: Char {
+      if only_misses_of(marks, character) { not is_found }
+    }
+
+    if not is_between_stretches(marks, done) { continue }
+    is_found = is_found or fell_behind_in(marks[start..done], is_behind: false)
+    spec judged = judged + [marks[start..done]]
+    start = done + 1
+  }
+
+  is_found or fell_behind_in(marks[start..], is_behind: false)
 }
 
 fn is_between_stretches(marks: [Mark], at: Size) -> Bool {
@@ -113,20 +154,20 @@ fn is_between_stretches(marks: [Mark], at: Size) -> Bool {
 
 // Whatever the learner typed in a lost run can't be matched to one of its characters with any
 // confidence, so none of that is a confusion. Returns how many sent characters the stretch covers.
-fn Diagnosis.add_stretch(edit self, stretch: [Mark], at: Size) -> Size {
+fn Diagnosis.add_stretch(edit self, stretch: [Mark], at: Size, is_behind: Bool) -> Size {
   claim total(self) == total(old self) + alignment.mistakes_in(stretch)
   claim every confusion in @confusions {
     (old @confusions).has(confusion) or is_in(stretch, confusion)
   }
 
-  claim @confusions == old @confusions + confused_in(stretch)
-  claim @dropped == old @dropped + dropped_in(stretch)
+  claim @confusions == old @confusions + confused_in(stretch, is_behind)
+  claim @dropped == old @dropped + dropped_in(stretch, is_behind)
   claim @lost_runs.map(run => (run.characters, run.mistakes))
-    == (old @lost_runs).map(run => (run.characters, run.mistakes)) + lost_in(stretch)
+    == (old @lost_runs).map(run => (run.characters, run.mistakes)) + lost_in(stretch, is_behind)
 
   sent = stretch.filter_map(mark => mark.sent())
   mistakes = stretch.count(mark => is_uncaught(mark))
-  is_lost_run = fell_behind_in(stretch)
+  is_lost_run = fell_behind_in(stretch, is_behind)
   if is_lost_run { @lost_runs.push(LostRun { at, characters: sent, mistakes }) }
   for done, mark in stretch {
     invariant total(self)
@@ -156,11 +197,11 @@ fn Diagnosis.add_stretch(edit self, stretch: [Mark], at: Size) -> Size {
 
 // A stretch is a lost run if the learner didn't catch two sent characters in a row, and missed
 // either of them. But if all that went wrong is that one character was missed, the trouble is with
-// that character, and not with the pace.
-fn fell_behind_in(stretch: [Mark]) -> Bool {
-  claim result == is_lost(stretch)
+// that character, and not with the pace, unless the rest of the copy shows that they're behind.
+fn fell_behind_in(stretch: [Mark], is_behind: Bool) -> Bool {
+  claim result == is_lost(stretch, is_behind)
 
-  if misses_one_character(stretch) { return false }
+  if not is_behind and misses_one_character(stretch) { return false }
   var previous: Size? = none
   for at, mark in stretch {
     invariant if previous is some(last) { last < at and stretch[last] is not :extra(_) }
@@ -223,20 +264,20 @@ spec fn ends_stretch(marks: [Mark], at: Int) -> Bool {
       or marks.get(at + 1) is none | some(:correct(_)))
 }
 
-spec fn Diagnosis.sorts(self, stretches: [[Mark]]) -> Bool {
+spec fn Diagnosis.sorts(self, stretches: [[Mark]], is_behind: Bool) -> Bool {
   @lost_runs.map(run => (run.characters, run.mistakes))
-      == stretches.flat_map(stretch => lost_in(stretch))
-    and @confusions == stretches.flat_map(stretch => confused_in(stretch))
-    and @dropped == stretches.flat_map(stretch => dropped_in(stretch))
+      == stretches.flat_map(stretch => lost_in(stretch, is_behind))
+    and @confusions == stretches.flat_map(stretch => confused_in(stretch, is_behind))
+    and @dropped == stretches.flat_map(stretch => dropped_in(stretch, is_behind))
 }
 
 // All that may be held against a character: the mistakes outside lost runs.
 pub spec fn confusions_of(marks: [Mark]) -> [Confusion] {
-  stretches_in(marks).flat_map(stretch => confused_in(stretch))
+  stretches_in(marks).flat_map(stretch => confused_in(stretch, shows_mixed_loss(marks)))
 }
 
 pub spec fn single_misses_of(marks: [Mark]) -> [Char] {
-  stretches_in(marks).flat_map(stretch => dropped_in(stretch))
+  stretches_in(marks).flat_map(stretch => dropped_in(stretch, shows_mixed_loss(marks)))
 }
 
 pub spec fn times_missed(marks: [Mark], character: Char) -> Int {
@@ -244,11 +285,15 @@ pub spec fn times_missed(marks: [Mark], character: Char) -> Int {
     + confusions_of(marks).count(other => other.sent == character)
 }
 
-spec fn is_lost(stretch: [Mark]) -> Bool {
+spec fn shows_mixed_loss(marks: [Mark]) -> Bool {
+  stretches_in(marks).any(stretch => is_lost(stretch, is_behind: false))
+}
+
+spec fn is_lost(stretch: [Mark], is_behind: Bool) -> Bool {
   any miss in 0..stretch.size {
     (any other in 0..stretch.size { is_loss(stretch, miss, other) })
       and as_missed(stretch[miss]) is some(character)
-      and not only_misses_of(stretch, character)
+      and (is_behind or not only_misses_of(stretch, character))
   }
 }
 
@@ -257,8 +302,8 @@ pub spec fn only_misses_of(marks: [Mark], character: Char) -> Bool {
   every mark in marks { mark is :correct(_) or as_missed(mark) == character }
 }
 
-spec fn lost_in(stretch: [Mark]) -> [(List<Char>, Int)] {
-  if not is_lost(stretch) { return [] }
+spec fn lost_in(stretch: [Mark], is_behind: Bool) -> [(List<Char>, Int)] {
+  if not is_lost(stretch, is_behind) { return [] }
   [
     (
       stretch.filter_map(mark => mark.sent()),
@@ -267,12 +312,12 @@ spec fn lost_in(stretch: [Mark]) -> [(List<Char>, Int)] {
   ]
 }
 
-spec fn confused_in(stretch: [Mark]) -> [Confusion] {
-  if is_lost(stretch) { [] } else { stretch.filter_map(mark => as_confusion(mark)) }
+spec fn confused_in(stretch: [Mark], is_behind: Bool) -> [Confusion] {
+  if is_lost(stretch, is_behind) { [] } else { stretch.filter_map(mark => as_confusion(mark)) }
 }
 
-spec fn dropped_in(stretch: [Mark]) -> [Char] {
-  if is_lost(stretch) { [] } else { stretch.filter_map(mark => as_missed(mark)) }
+spec fn dropped_in(stretch: [Mark], is_behind: Bool) -> [Char] {
+  if is_lost(stretch, is_behind) { [] } else { stretch.filter_map(mark => as_missed(mark)) }
 }
 
 spec fn as_confusion(mark: Mark) -> Confusion? {
@@ -315,14 +360,14 @@ spec fn is_loss(marks: [Mark], miss: Int, other: Int) -> Bool {
     }
 }
 
-proof fn confusions_are_clear_of_losses(marks: [Mark], stretch: [Mark], end: Int) {
+proof fn confusions_are_clear_of_losses(marks: [Mark], stretch: [Mark], end: Int, is_behind: Bool) {
   require stretch.size <= end <= marks.size and stretch == marks[end - stretch.size..end]
   require stretch.size == end or ends_stretch(marks, end - stretch.size - 1)
   require end == marks.size or ends_stretch(marks, end)
-  claim every confusion in confused_in(stretch) { is_clear_of_losses(marks, confusion) }
+  claim every confusion in confused_in(stretch, is_behind) { is_clear_of_losses(marks, confusion) }
 
   start = end - stretch.size
-  if not is_lost(stretch) {
+  if not is_lost(stretch, is_behind) {
     prove every at in 0..stretch.size {
       if as_confusion(stretch[at]) is some(confusion) { is_apart_from_losses(marks, start + at) }
     }

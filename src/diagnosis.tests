@@ -37,6 +37,22 @@ test "with any other mistake in their stretch, they're a lost run" {
     == Diagnosis { lost_runs: [LostRun { ..run(2, "JJIS"), mistakes: 3 }] }
 }
 
+test "in a copy that has a lost run, they're a lost run too, wherever it is" {
+  expect diagnosed("HAJJISONE", each("HAISE", "HA**IS**E"))
+    == Diagnosis { lost_runs: [run(2, "JJ"), run(6, "ON")] }
+  expect diagnosed("ONHAJJ", "HA") == Diagnosis { lost_runs: [run(0, "ON"), run(4, "JJ")] }
+
+  // Like any other, it takes in the mistakes beside it. Misses that aren't in a row stay single.
+  expect diagnosed("JJAJISON", "**A*IS")
+    == Diagnosis { lost_runs: [LostRun { ..run(0, "JJAJ"), mistakes: 3 }, run(6, "ON")] }
+  expect diagnosed("JAJISON", "AIS") == Diagnosis { lost_runs: [run(5, "ON")], dropped: ['J', 'J'] }
+}
+
+test "other mistakes elsewhere in the copy don't make them a lost run" {
+  expect diagnosed("JJHASONEMT", "HAHONMTT")
+    == Diagnosis { confusions: [s_as_h], dropped: ['J', 'J', 'E'], extra: ['T'] }
+}
+
 test "a guess in the middle of a lost run isn't a confusion" {
   expect diagnosed("PARISLONDON", "PAXNDON") == Diagnosis { lost_runs: [run(2, "RISLO")] }
 }

@@ -61,7 +61,7 @@ type EnrolmentV2 {
 pub EnrolmentV2 is store.Row {
   version = 2
   fn upgrade(take old: EnrolmentV1) -> EnrolmentV2 {
-    hearings = Hearings.of(old.recent)
+    hearings = Hearings.of_old_copies(old.recent)
     EnrolmentV1 { level, exercise_id, exercise: open, recent, copy_count } = take old
     EnrolmentV2 { level, exercise_id, exercise: open, recent, copy_count, hearings }
   }
@@ -97,7 +97,7 @@ pub fn Enrolment.new(taught: Course, exercise_id: Str, edit rng: Rng) -> Enrolme
 
   level = coach.first_level(taught)
   first = exercise.of_groups(:groups, level.characters, level.characters, edit rng)
-  Enrolment { level, exercise_id, exercise: first, hearings: Hearings.of([]) }
+  Enrolment { level, exercise_id, exercise: first, hearings: Hearings() }
 }
 
 // Whether some character is still shaky, though the coach keeps teaching it again.

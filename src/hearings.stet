@@ -14,9 +14,16 @@ pub type Hearings { latest: Map<Char, List<Hearing>> = Map() }
 
 pub Hearings is store.Row, Equal
 
-pub fn Hearings.of(copies: [Attempt]) -> Hearings {
+pub fn Hearings.new() -> Hearings { Hearings {} }
+
+// For an enrolment that was saved without hearings. This runs each time that one is read, so it
+// keeps to the rules that first counted them, or a report card would change with no new copy.
+pub fn Hearings.of_old_copies(copies: [Attempt]) -> Hearings {
   var hearings = Hearings {}
-  for copied in copies { hearings.add_copy(copied.marks) }
+  for copied in copies {
+    hearings.add(diagnosis.outside_runs(copied.marks, is_behind: false))
+  }
+
   hearings
 }
 
@@ -24,17 +31,26 @@ pub fn Hearings.of(copies: [Attempt]) -> Hearings {
 pub fn Hearings.add_copy(edit self, marks: [Mark]) {
   claim @follows(old self, marks)
 
-  outside = diagnosis.outside_lost_runs(marks)
-  for done, mark in outside {
+  @add(diagnosis.outside_lost_runs(marks))
+}
+
+fn Hearings.add(edit self, heard: [Mark]) {
+  claim every it: Char {
+    (old self).misses_of(it) - heard.count(each => each == :correct(it))
+      <= @misses_of(it)
+      <= (old self).misses_of(it)
+        + heard.count(each => each is not :correct(_) and each.sent() == it)
+  }
+
+  for done, mark in heard {
     invariant every it: Char {
       @misses_of(it)
         <= (old self).misses_of(it)
-          + outside[..done].count(each => each is not :correct(_) and each.sent() == it)
+          + heard[..done].count(each => each is not :correct(_) and each.sent() == it)
     }
 
     invariant every it: Char {
-      @misses_of(it)
-        >= (old self).misses_of(it) - outside[..done].count(each => each == :correct(it))
+      @misses_of(it) >= (old self).misses_of(it) - heard[..done].count(each => each == :correct(it))
     }
 
     character = mark.sent() else continue

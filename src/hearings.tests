@@ -1,11 +1,11 @@
-import ./samples { copy_short_by, copy_with, perfect_copy }
+import ./samples { copy_short_by, copy_with, hearings_of, perfect_copy }
 
 fn Hearings.tally(self, character: Char) -> (Int, Int) { (@heard(character), @missed(character)) }
 
 test "a character is missed if it's left out, typed as `*` or confused, and is shaky at five" {
   typed = each("", "*", "X")
   (four, five) =
-    (Hearings.of([copy_with([("S", typed, 4)])]), Hearings.of([copy_with([("S", typed, 5)])]))
+    (hearings_of([copy_with([("S", typed, 4)])]), hearings_of([copy_with([("S", typed, 5)])]))
   expect four.tally('S') == (10, 4) and not four.is_shaky('S')
   expect five.tally('S') == (10, 5) and five.is_shaky('S')
   expect five.tally('K') == (10, 0) and five.tally('X') == (0, 0)
@@ -13,24 +13,31 @@ test "a character is missed if it's left out, typed as `*` or confused, and is s
 
 test "only the last twenty hearings count, in the order sent" {
   (missed_early, half_a_line) = (copy_with([("S", "", 6)]), copy_short_by(25))
-  expect Hearings.of([missed_early, perfect_copy()]).tally('S') == (20, 6)
-  expect Hearings.of([missed_early, perfect_copy(), half_a_line]).tally('S') == (20, 1)
+  expect hearings_of([missed_early, perfect_copy()]).tally('S') == (20, 6)
+  expect hearings_of([missed_early, perfect_copy(), half_a_line]).tally('S') == (20, 1)
 }
 
 test "nothing in a lost run is a hearing, even if it's correct" {
-  expect Hearings.of([copy_short_by(50)]) == Hearings {}
+  expect hearings_of([copy_short_by(50)]) == Hearings {}
   var hearings = Hearings {}
   hearings.add_copy(alignment.align("ABCDEFGHIJ".char_list(), "ABXDIJ".char_list()))
   expect "ABCDEFGHIJ".char_list().map(it => hearings.heard(it)) == [1, 1, 0, 0, 0, 0, 0, 0, 1, 1]
 }
 
 test "the shakiest has the most misses, and on a tie it's the one introduced first" {
-  hearings = Hearings.of([
+  hearings = hearings_of([
     copy_with([("K", "", 5)]),
     copy_with([("M", "X", 5), ("R", "X", 4), ("S", "X", 6)]),
   ])
   expect hearings.shaky("KMRSH".char_list()) == ['S', 'K', 'M']
   expect hearings.shaky("HSRMK".char_list()) == ['S', 'M', 'K']
+}
+
+test "an old enrolment's copies aren't recounted by later rules" {
+  marks = alignment.align("KKMMKM".char_list(), "**MM**".char_list())
+  copies = [Attempt { ..perfect_copy(), marks }]
+  expect Hearings.of_old_copies(copies).tally('K') == (2, 2)
+  expect hearings_of(copies).tally('K') == (0, 0)
 }
 
 type Letter = k | m

@@ -484,7 +484,9 @@ test "losing a shaky character isn't falling behind, but losing the others is" {
       "{line[..at]}**{line[at + 2..]}".replace("K", "*")
     })
 
-    expect marked.int_at("result.mistakes") == 21 and marked.int_at("result.lost_runs.size") == 1
+    // Two correct Ms in a row part the stretches, and each with two misses in a row is a lost run.
+    runs = marked.text_at("result.typed").split_text("MM").filter(it => it.contains("**")).size
+    expect marked.int_at("result.mistakes") == 21 and marked.int_at("result.lost_runs.size") == runs
     expect marked.json_at("next") == relearn_k
     expect ann.get("{path}/exercise").int_at("effective_wpm") == 8
 

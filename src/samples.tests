@@ -1,6 +1,7 @@
 // Marked copies for other tests to use.
 import ./attempt { Attempt }
 import ./exercise { Exercise }
+import ./hearings { Hearings }
 import ./morse { Pace }
 
 // Fifty characters, with ten of each.
@@ -32,6 +33,12 @@ pub fn as_drill(copied: Attempt, focus: Str) -> Attempt { restyled(copied, :dril
 pub fn restyled(copied: Attempt, style: exercise.Style, focus: Str) -> Attempt {
   sent = Exercise { ..copied.exercise, kind: :random(style), focus: focus.char_list() }
   Attempt { ..copied, exercise: sent }
+}
+
+pub fn hearings_of(copies: [Attempt]) -> Hearings {
+  var heard = Hearings()
+  for copied in copies { heard.add_copy(copied.marks) }
+  heard
 }
 
 fn copy_of(typed: Str) -> Attempt {

@@ -78,6 +78,7 @@ finally:
     server.wait()
 
 # Ann, Bob and Cy have each earned U at 9 wpm. Bob has since chosen 20, and Cy has sent an empty copy.
+# Dee has lost the end of every group, and the five KKs among those were counted against K.
 server = start_on_copy_of("before-new-character")
 try:
     ann, bob, cy = log_in("ann"), log_in("bob"), log_in("cy")
@@ -85,5 +86,9 @@ try:
     assert [choose(ann, course, wpm) for wpm in (10, 5, 9)] == ["new_character", 5, 9]
     assert [choose(bob, course, wpm) for wpm in (20, 15, 16)] == [20, 15, "new_character"]
     assert choose(cy, course, 20) == 20
+
+    progress = call(log_in("dee"), f"{course}/progress")
+    assert (len(progress["recent"][0]["lost_runs"]), progress["recent"][0]["dropped"]) == (10, "")
+    assert progress["report_card"][0] == {"character": "K", "heard": 19, "missed": 10, "shaky": True}
 finally:
     server.kill()
