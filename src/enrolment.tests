@@ -96,6 +96,7 @@ test "a finished course alternates words with groups, and keeps the last twenty 
 
 const sample_course: [u8] = embed "../samples/koch.json"
 const line_a: Str = "KMKMM KKKMM MKMKM KKKKM KKKMM MKMKM KKMMM KKMMM MMKKK KMKMM"
+const line_b: Str = "KKKKM MKMMM KMMKM MKKKK KMKKM KMMMK KMMMK KKMMM KKKMM MMKMK"
 
 fn beginner() -> Enrolment {
   var rng = random.new(1)
@@ -159,6 +160,41 @@ test "a beginner who misses only K has no lost run, and relearns it at the same 
   expect outcome.attempt.diagnosis().lost_runs.is_empty()
   expect enrolled.hearings.heard('K') == 20 and enrolled.hearings.missed('K') == 20
   expect outcome.step == :relearn('K') and enrolled.level.pace.effective_wpm == 8
+}
+
+fn shaky_on_k() -> Enrolment {
+  var enrolled = beginner()
+  _ = enrolled.copy_line(line_a, line_a.replace("K", "*"))
+  enrolled
+}
+
+fn Enrolment.tally(self, character: Char) -> (Int, Int) {
+  (@hearings.heard(character), @hearings.missed(character))
+}
+
+test "having K and M the wrong way round doesn't clear a shaky K" {
+  var enrolled = shaky_on_k()
+  outcome =
+    enrolled.copy_line(line_b, "MMMMK KMKKK MKKMK KMMMM MKMMK MKKKM MKKKM MMKKK MMMKK KKMKM")
+  found = outcome.attempt.diagnosis()
+  expect found.mistakes() == 18 and found.extra.size == 5
+  expect enrolled.tally('K') == (20, 20) and enrolled.tally('M') == (20, 4)
+  expect outcome.step is :drill(_)
+}
+
+test "typing far too much doesn't clear a shaky K" {
+  var enrolled = shaky_on_k()
+  expect enrolled.copy_line(line_b, "KM".repeat(50)).step == :relearn('K')
+  expect enrolled.tally('K') == (20, 20)
+}
+
+test "a shaky K is cleared by a pass with an extra character, or a failure with none" {
+  var rng = random.new(1), enrolled = shaky_on_k()
+  (typed, step) = each(
+    (enrolled.text() + "Z", Step.resume),
+    (enrolled.text().replace("M", "*"), Step.relearn('M')),
+  )
+  expect enrolled.answer(typed, edit rng) == step and enrolled.tally('K') == (20, 0)
 }
 
 // What the upgrade makes of this enrolment, if it was saved without `has_new_character`.
