@@ -185,6 +185,9 @@ pub spec fn Enrolment.is_one_copy_after(self, earlier: Enrolment) -> Bool {
         and now.characters == was.characters + @exercise.focus))
     and (now.pace.effective_wpm >= was.pace.effective_wpm or not latest.only_misses_one_character())
     and @hearings.follows(earlier.hearings, latest.marks)
+    and (latest.is_passed()
+      or not latest.marks.any(mark => mark is :extra(_))
+      or @hearings.keeps_shaky_misses_of(earlier.hearings))
     and ((latest.is_passed() and not @hearings.has_shaky(was.characters))
       or (has_same_characters and now.pace.effective_wpm <= was.pace.effective_wpm))
 }

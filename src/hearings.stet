@@ -107,3 +107,12 @@ pub spec fn Hearings.follows(self, earlier: Hearings, marks: [Mark]) -> Bool {
       and (@misses_of(character) >= earlier.misses_of(character) or marks.has(:correct(character)))
   }
 }
+
+// No character that was shaky has fewer misses now.
+pub spec fn Hearings.keeps_shaky_misses_of(self, earlier: Hearings) -> Bool {
+  opaque
+
+  every character: Char {
+    if earlier.misses_of(character) >= 5 { @misses_of(character) >= earlier.misses_of(character) }
+  }
+}
