@@ -14,7 +14,8 @@ None.
 7. Only I and the instructors see my results, only I change them, and only instructors change a
    course.
 8. While one of my characters is shaky, I never get a new character, tighter spacing or `review`,
-   and only copying it correctly makes it stop being shaky.
+   and only copying it correctly makes it stop being shaky. A failed copy with an extra character
+   never lowers its misses.
 9. Nothing in a lost run ever makes a character shaky.
 10. A copy whose only mistakes are misses of one character never slows me down.
 11. Choosing my spacing never changes how a character sounds, or the text that my copy is marked
@@ -47,6 +48,8 @@ None.
   out, typed as `*` or confused. A learner's last 20 hearings of each character are remembered, even
   once their copies aren't, until the learner leaves the course. Someone who enrolled before hearings
   were remembered starts with those in their kept copies, as they were first counted.
+- In a failed copy with an extra character, even a `*` or one in a lost run, a correct mark isn't a
+  hearing of a character that was shaky before that copy. Its misses and confusions still count.
 - Old copies are shown by today's rules, but a report card is never recounted.
 - A character is shaky while at least five of those hearings were missed. The shakiest has the most
   misses, and on a tie it's the one introduced first. A copy's hearings count before its next step is

@@ -77,6 +77,15 @@ that's more than that. A copy can't always settle this, so the rule can be wrong
   behind. A beginner who misses every K and one M is slowed down, with nothing shaky yet, after about
   three such first copies in four.
 
+A line with extra characters can match by chance. So in a failed copy that has one, a correct mark
+isn't a hearing of a character that was already shaky, even if the learner really knew it. That's all
+that the rule does:
+
+- The marks stay as they are. A beginner who has K and M the wrong way round still sees most of them
+  marked correct, and has nothing shaky after about one such first copy in three.
+- A failed copy with no extra character still counts in full. Typing K for all 50 characters clears K,
+  though it makes M shaky.
+
 Data from earlier builds opens as it is. If it's from before hearings were remembered, each learner
 starts with the hearings in their kept copies. Old copies are shown by today's rules, but report cards
 aren't recounted. Going back to an earlier build takes a backup.
@@ -172,7 +181,8 @@ The numbers are those of the rules in NOTES.md. These limits apply to several of
 8. **A shaky character holds a learner back until they copy it.**
    - Proved for every route, while the learner stays enrolled: a copy that leaves one of their
      characters shaky earns no new character and no more speed, and they can't choose more speed
-     while it stays shaky. Its misses only fall after a copy in which it's marked correct at least once.
+     while it stays shaky. Its misses only fall after a copy in which it's marked correct at least once,
+     and never after a failed copy that's marked as having an extra character.
    - Proved: the coach doesn't choose `review` after such a copy.
    - Only tested: that each miss is recorded, that the hearings are the last 20 in the order sent,
      and that the step is `relearn`, with its exercise.

@@ -156,7 +156,7 @@ pub fn Enrolment.submit(
   @recent.push(copied)
   if @recent.size > copies_kept { @recent.remove(0) }
   @copy_count += 1
-  @hearings.add_copy(copied.marks)
+  @hearings.add_copy(copied)
 
   step = coach.next_step(@level, taught.teaching_order, @recent, @hearings)
   @level.apply(step)

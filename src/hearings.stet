@@ -28,10 +28,23 @@ pub fn Hearings.of_old_copies(copies: [Attempt]) -> Hearings {
 }
 
 // A lost run says nothing about the characters that were in it, so they don't count as heard.
-pub fn Hearings.add_copy(edit self, marks: [Mark]) {
-  claim @follows(old self, marks)
+pub fn Hearings.add_copy(edit self, copied: Attempt) {
+  claim @follows(old self, copied.marks)
+  claim if not copied.is_passed() and copied.marks.any(mark => mark is :extra(_)) {
+    @keeps_shaky_misses_of(old self)
+  }
 
-  @add(diagnosis.outside_lost_runs(marks))
+  // Extra characters let a line be shifted until much of it matches by chance, which mustn't clear
+  // a shaky character.
+  may_be_chance = not copied.is_passed() and copied.marks.any(mark => mark is :extra(_))
+  outside = diagnosis.outside_lost_runs(copied.marks)
+  heard = outside.filter(mark => not (may_be_chance and mark is :correct(it) and @is_shaky(it)))
+  prove every it: Char {
+    heard.count(each => each is not :correct(_) and each.sent() == it)
+      == outside.count(each => each is not :correct(_) and each.sent() == it)
+  }
+
+  @add(heard)
 }
 
 fn Hearings.add(edit self, heard: [Mark]) {

@@ -2,6 +2,8 @@ import ./samples { copy_short_by, copy_with, hearings_of, perfect_copy }
 
 fn Hearings.tally(self, character: Char) -> (Int, Int) { (@heard(character), @missed(character)) }
 
+fn marked_as(take marks: List<Mark>) -> Attempt { Attempt { ..perfect_copy(), marks } }
+
 test "a character is missed if it's left out, typed as `*` or confused, and is shaky at five" {
   typed = each("", "*", "X")
   (four, five) =
@@ -19,8 +21,8 @@ test "only the last twenty hearings count, in the order sent" {
 
 test "nothing in a lost run is a hearing, even if it's correct" {
   expect hearings_of([copy_short_by(50)]) == Hearings {}
-  var hearings = Hearings {}
-  hearings.add_copy(alignment.align("ABCDEFGHIJ".char_list(), "ABXDIJ".char_list()))
+  hearings =
+    hearings_of([marked_as(alignment.align("ABCDEFGHIJ".char_list(), "ABXDIJ".char_list()))])
   expect "ABCDEFGHIJ".char_list().map(it => hearings.heard(it)) == [1, 1, 0, 0, 0, 0, 0, 0, 1, 1]
 }
 
@@ -33,9 +35,17 @@ test "the shakiest has the most misses, and on a tie it's the one introduced fir
   expect hearings.shaky("HSRMK".char_list()) == ['S', 'M', 'K']
 }
 
-test "an old enrolment's copies aren't recounted by later rules" {
-  marks = alignment.align("KKMMKM".char_list(), "**MM**".char_list())
-  copies = [Attempt { ..perfect_copy(), marks }]
+test "in a failed copy with an extra character, only what was shaky before it loses its correct marks" {
+  // Each has ten of every character, so the second fails, and makes R shaky.
+  earlier = copy_with([("K", "X", 5), ("M", "X", 4)])
+  doubtful = marked_as(copy_with([("K", "X", 2), ("R", "X", 5)]).marks + [:extra(each('Z', '*'))])
+  hearings = hearings_of([earlier, doubtful])
+  expect "KMR".char_list().map(it => hearings.tally(it)) == [(12, 7), (20, 4), (20, 5)]
+  expect Hearings.of_old_copies([earlier, doubtful]).tally('K') == (20, 7)
+}
+
+test "an old enrolment's lost runs aren't recounted by later rules" {
+  copies = [marked_as(alignment.align("KKMMKM".char_list(), "**MM**".char_list()))]
   expect Hearings.of_old_copies(copies).tally('K') == (2, 2)
   expect hearings_of(copies).tally('K') == (0, 0)
 }
@@ -50,19 +60,31 @@ test "the hearings agree with a list of all that was sent" (copies: List<List<(L
     for steps in copies {
       marks =
         steps.flat_map(((letter, how)) => marks_for(if letter is :k { 'K' } else { 'M' }, how))
-      hearings.add_copy(marks)
+      hearings.add_copy(marked_as(marks))
+      sent = marks.filter(it => it is not :extra(_))
+      is_failed = 10 * marks.count(it => it is not :correct(_)) > sent.size
+      doubted = "KM".char_list().filter(character => {
+        latest = latest_of(history, character)
+        is_failed and sent.size < marks.size and latest.count(it => it is not :correct(_)) >= 5
+      })
+
       runs = diagnosis.diagnose(marks).lost_runs
-      for at, mark in marks.filter(it => it is not :extra(_)) {
+      for at, mark in sent {
+        if mark is :correct(character) and doubted.has(character) { continue }
         if not runs.any(run => run.at <= at < run.at + run.characters.size) { history.push(mark) }
       }
 
       for character in "KM".chars {
-        own = history.filter(it => it.sent() == character)
-        latest = own.last_items(20)
+        latest = latest_of(history, character)
         expect hearings.tally(character) == (latest.size, latest.count(it => it is not :correct(_)))
       }
     }
   }
+}
+
+fn latest_of(history: [Mark], character: Char) -> List<Mark> {
+  own = history.filter(it => it.sent() == character)
+  copy own.last_items(20)
 }
 
 fn marks_for(sent: Char, how: Catch) -> List<Mark> {

@@ -37,7 +37,7 @@ pub fn restyled(copied: Attempt, style: exercise.Style, focus: Str) -> Attempt {
 
 pub fn hearings_of(copies: [Attempt]) -> Hearings {
   var heard = Hearings()
-  for copied in copies { heard.add_copy(copied.marks) }
+  for copied in copies { heard.add_copy(copied) }
   heard
 }
 
