@@ -522,6 +522,25 @@ test "a learner needs help while a character is still shaky after three relearni
   })
 }
 
+test "a learner needs help while their last ten copies all failed, though nothing is shaky" {
+  with_server(() => {
+    (path, elmer) = (add_course(koch_course), log_in("elmer"))
+    ann = enrolled("ann", path)
+    for copies in 1..=10 {
+      _ = practice_once(ann, path, _ => "")
+      own = ann.get("{path}/progress")
+      expect own.json_at("learner.needs_help") == "{copies == 10}"
+      expect elmer.get("{path}/learners").json_at("learners.0") == own.json_at("learner")
+      expect own.text_at("learner.shaky") == ""
+      expect own.int_at("learner.effective_wpm") == max(8 - copies, 3)
+    }
+
+    _ = copy_well(ann, path)
+    expect ann.get("{path}/progress").json_at("learner.needs_help") == "false"
+    expect elmer.get("{path}/learners").json_at("learners.0.needs_help") == "false"
+  })
+}
+
 test "hearings outlast their copies and a restart, but not leaving the course" {
   with_server(() => {
     path = add_course(koch_course)
