@@ -248,7 +248,7 @@ test "whatever a learner types or chooses, the rules hold, and good copies then 
   seed: Int,
 ) {
   var rng = random.new(seed), enrolled = Enrolment(koch(), "first", edit rng)
-  var last_copied: Level? = none
+  var last_copied: Level? = none, failures_in_a_row = 0
   for habit in habits {
     expect enrolled.is_upgraded_as_it_is()
     (sent, before) = (enrolled.text(), enrolled.level)
@@ -288,6 +288,15 @@ test "whatever a learner types or chooses, the rules hold, and good copies then 
     }
 
     last_copied = before
+    failures_in_a_row = if enrolled.recent.last()?.is_passed() == true {
+      0
+    } else {
+      failures_in_a_row + 1
+    }
+
+    if failures_in_a_row >= 10 or enrolled.hearings.shakiest(enrolled.level.characters) is none {
+      expect enrolled.needs_help() == (failures_in_a_row >= 10)
+    }
   }
 
   for _ in 0..30 { _ = enrolled.answer(enrolled.text(), edit rng) }
