@@ -59,7 +59,8 @@ None.
 - Unless the learner fell behind or a drill is due, the shakiest character is relearned, at the same
   speed, even after a pass. That exercise has exactly 20 of it and 30 of the learner's others.
 - A learner needs help while some shaky character was in the `focus` of at least three `relearn` or
-  `drill` exercises among their kept copies.
+  `drill` exercises among their kept copies. They also need it while their last ten copies in the
+  course all failed, which takes at least ten.
 - A course's list of characters counts only its present learners. The character that's shaky for most
   of them comes first, and ties go by Unicode order.
 - A learner starts with the first two characters of the teaching order. An exercise has 50

@@ -64,7 +64,8 @@ Each time a character is sent outside a lost run is a hearing of it. It's shaky 
 of the learner's last 20 hearings of it were left out, typed as `*` or confused. The `report_card`
 gives `heard`, `missed` and `shaky` for each of their characters. Their summary's `shaky` has the
 shaky ones, with the most missed first, and `needs_help` is true while one of those was the focus of
-at least three `relearn` or `drill` exercises in their last 20 copies.
+at least three `relearn` or `drill` exercises in their last 20 copies. It's also true while their last
+ten copies all failed, even if nothing is shaky.
 
 Misses of one and the same character, such as JJ, are a lost run only if the copy has another run
 that's more than that. A copy can't always settle this, so the rule can be wrong in both directions:

@@ -12,6 +12,7 @@ import ./sticking_points
 
 const copies_kept = 20
 const reteachings_before_help = 3
+const failures_before_help = 10
 
 // There's always exactly one open exercise.
 pub type Enrolment {
@@ -100,8 +101,15 @@ pub fn Enrolment.new(taught: Course, exercise_id: Str, edit rng: Rng) -> Enrolme
   Enrolment { level, exercise_id, exercise: first, hearings: Hearings() }
 }
 
+pub fn Enrolment.needs_help(self) -> Bool { @keeps_failing() or @is_stuck_on_a_character() }
+
+fn Enrolment.keeps_failing(self) -> Bool {
+  @recent.size >= failures_before_help
+    and @recent.last_items(failures_before_help).all(copied => not copied.is_passed())
+}
+
 // Whether some character is still shaky, though the coach keeps teaching it again.
-pub fn Enrolment.needs_help(self) -> Bool {
+fn Enrolment.is_stuck_on_a_character(self) -> Bool {
   @hearings.shaky(@level.characters).any(shaky => {
     @recent.count(copied => copied.exercise.reteaches(shaky)) >= reteachings_before_help
   })

@@ -66,10 +66,12 @@ test "drills count toward needing help, until their copies are no longer kept" {
     expect enrolled.needs_help() == (copies == 4)
   }
 
-  // The first of these is of a fourth drill, and the rest are of short groups.
+  // The first of these is of a fourth drill, and the rest are of short groups. So many failures are
+  // a reason for help by themselves.
   for copies in 1..=19 {
     _ = enrolled.answer("", edit rng)
-    expect enrolled.hearings.is_shaky('H') and enrolled.needs_help() == (copies < 19)
+    expect enrolled.hearings.is_shaky('H') and enrolled.needs_help()
+    expect enrolled.is_stuck_on_a_character() == (copies < 19)
   }
 }
 
@@ -81,6 +83,16 @@ test "relearning one character is no reason for help with another" {
 
   expect enrolled.answer(enrolled.text().replace("M", ""), edit rng) == :relearn('M')
   expect not enrolled.needs_help()
+}
+
+test "one pass starts the count of failures again" {
+  var rng = random.new(1), enrolled = Enrolment(koch(), "first", edit rng)
+  for _ in 0..9 { _ = enrolled.answer("", edit rng) }
+  _ = enrolled.answer(enrolled.text(), edit rng)
+  for copies in 1..=21 {
+    _ = enrolled.answer(enrolled.text()[..10], edit rng)
+    expect enrolled.needs_help() == (copies >= 10)
+  }
 }
 
 test "a finished course alternates words with groups, and keeps the last twenty copies" {
