@@ -67,7 +67,15 @@ fn enrolled(name: Str, path: Str) -> TestClient {
 
 data Tone is json.Json { tone_ms: Int, silence_ms: Int }
 
-const ear: [(Str, Str)] = [("-.-", "K"), ("--", "M"), ("...", "S"), ("....", "H"), ("..-", "U")]
+const ear: [(Str, Str)] = [
+  ("-.-", "K"),
+  ("--", "M"),
+  ("...", "S"),
+  ("....", "H"),
+  ("..-", "U"),
+  (".-..", "カ"),
+  ("..", "゛"),
+]
 
 // Decodes an exercise at 20 words a minute from its durations alone, as a learner has to.
 fn hear(issued: Reply) -> Text {
@@ -269,6 +277,29 @@ test "a course with a voicing mark can be saved as it's shown, and can have word
 
     expect elmer.put("{path}/word-lists/keys", `{"words":["カキ\u3099"]}`).status() == 200
     expect elmer.get("{path}/word-lists/keys").text_at("words.0") == "カキ\u{3099}"
+  })
+}
+
+// These marks are U+309B and U+309C, as they're written by themselves.
+const kana_course: Str = `{"title":"Kana","teaching_order":"ガパ","alphabet":{"カ":".-..","゛":"..","ハ":"-...","゜":"..--."}}`
+
+test "a joined kana is read as its two parts, in a teaching order and a word list" {
+  with_server(() => {
+    elmer = log_in("elmer")
+    added = elmer.post("/courses", kana_course)
+    expect added.status() == 201 and added.text_at("teaching_order") == "カ゛ハ゜"
+    list = "/courses/{added.text_at("id")}/word-lists/kana"
+    expect elmer.put(list, `{"words":["ガ","パ"]}`).status() == 200
+    expect elmer.get(list).json_at("words") == `["カ゛","ハ゜"]`
+  })
+}
+
+test "a perfect copy of kana has no mistakes, whether they're typed joined or apart" {
+  (order, voiced) = (each("カ゛ハ゜", "ガパ"), each("ガ", "カ゛"))
+  with_server(() => {
+    path = add_course(kana_course.replace("ガパ", order))
+    marked = practice_once(enrolled("ann", path), path, heard => heard.replace("カ゛", voiced))
+    expect marked.text_at("result.sent").contains("カ゛") and marked.int_at("result.mistakes") == 0
   })
 }
 
