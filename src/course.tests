@@ -112,6 +112,29 @@ test "a teaching order or a word that's in the alphabet's characters is kept as 
   expect WordList([text_of(word)], course.alphabet).words == [text_of(word)]
 }
 
+// Each voicing mark as it combines, and as it's written by itself.
+const voicing_marks: [(Char, Char)] = [('\u{3099}', '\u{309b}'), ('\u{309a}', '\u{309c}')]
+
+test "every voiced kana is read apart, however it's encoded and whichever mark the alphabet has" {
+  (combining, spacing) = each(voicing_marks)
+  mark = each(combining, spacing)
+  for number in 0x3040..0x3100 {
+    joined = Char.of(u32(number)) else continue
+    [kana, last] = unicode.nfd("{joined}").char_list() else continue
+    if last != combining { continue }
+    for typed in ["{joined}", "{kana}{combining}", "{kana}{mark}"] {
+      expect characters_in(typed, [kana, mark]) == [kana, mark]
+      course = draft([("{kana}", "-"), ("{mark}", ".")], typed).to_course()
+      expect course.teaching_order == [kana, mark]
+      expect WordList([typed], course.alphabet).words == ["{kana}{mark}"]
+    }
+
+    // It stays whole if it's a character of its own, or if its mark isn't.
+    expect characters_in("{joined} Z", [kana, mark, joined]) == [joined, 'Z']
+    expect characters_in("{joined}", [kana]) == [joined]
+  }
+}
+
 const sample_course: [u8] = embed "../samples/koch.json"
 const sample_words: [u8] = embed "../samples/words.json"
 
