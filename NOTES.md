@@ -41,7 +41,8 @@ None.
   and one dropped.
 - An accent that's typed after its letter makes one character with it, unless the accent is a
   character of its own: in the exercise, for a copy, or in the alphabet, for a word or a teaching
-  order. Then the two are read apart, even if the keyboard has joined them, as it does in ガ.
+  order. Then the two are read apart, even if the keyboard has joined them, as it does in ガ. That goes for
+  the marks ゛ and ゜ (U+309B and U+309C) as well as their combining forms.
 - A confusion counts toward a drill in either direction, but only once both characters have been
   introduced. Passing a drill clears that pair's count.
 - Each time a character is sent outside a lost run is a hearing of it, which is missed if it was left

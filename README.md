@@ -58,6 +58,12 @@ An exercise's `signal` is a list like `{"tone_ms": 180, "silence_ms": 60}`, to b
 that's how a learner meets a new one. In a copy, case and spaces don't matter, and `*` stands for a
 character that went by uncaught.
 
+A kana that the keyboard has joined to its mark, such as ガ, is read as カ and ゛ where the mark is a
+character of its own and ガ isn't. That goes for copies, words and teaching orders, and the alphabet may
+have either ゛ and ゜ (U+309B and U+309C) or their combining forms. No other look-alikes are matched.
+Korean letters such as ㄱ and ㅏ have to be typed apart, since 가 is another character. So is a half-width
+kana, or a typed ゛ where the alphabet has only the combining mark.
+
 ## Shaky characters
 
 Each time a character is sent outside a lost run is a hearing of it. It's shaky while at least five

@@ -47,7 +47,8 @@ pub fn characters_in(text: Str, known: [Char]) -> List<Char> {
     }
 
     for part in unicode.nfd("{c}").chars {
-      spaced.add(if known_form(part, known) is some(form) { " {form}" } else { "{part}" })
+      apart = known_form(part, known) else known_spacing_mark(part, known)
+      spaced.add(if apart is some(form) { " {form}" } else { "{part}" })
     }
   }
 
@@ -58,6 +59,17 @@ pub fn characters_in(text: Str, known: [Char]) -> List<Char> {
 fn known_form(c: Char, known: [Char]) -> Char? {
   (upper, folded) = (unicode.upper_char(c), unicode.fold_char(c))
   if known.has(upper) { upper } else { known.first_where(it => unicode.fold_char(it) == folded) }
+}
+
+// A joined kana has a combining mark, but an alphabet may have that mark as it's written by itself.
+fn known_spacing_mark(combining: Char, known: [Char]) -> Char? {
+  mark = match combining {
+    '\u{3099}' => '゛'
+    '\u{309a}' => '゜'
+    else => return none
+  }
+
+  if known.has(mark) { mark } else { none }
 }
 
 fn without_case_or_spaces(text: Str) -> List<Char> {

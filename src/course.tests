@@ -135,6 +135,10 @@ test "every voiced kana is read apart, however it's encoded and whichever mark t
   }
 }
 
+test "Korean letters have to be typed apart" {
+  expect characters_in("ㄱㅏ가", ['ㄱ', 'ㅏ']) == ['ㄱ', 'ㅏ', '가']
+}
+
 const sample_course: [u8] = embed "../samples/koch.json"
 const sample_words: [u8] = embed "../samples/words.json"
 
