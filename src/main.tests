@@ -45,6 +45,34 @@ test "a course that can't be taught is refused, with the field at fault" {
   })
 }
 
+fn with_speeds(fields: Str) -> Text { small_course.replace(`"kmsh"`, `"kmsh",` + fields) }
+
+test "a course that gives no effective speed has 8, or its character speed if that's lower" {
+  (character_wpm, effective_wpm) = each((5, 5), (12, 8))
+  with_server(() => {
+    written = with_speeds("\"character_wpm\":{character_wpm}")
+    elmer = log_in("elmer")
+    expect elmer.post("/courses", written).status() == 201
+    path = add_course(with_speeds(`"effective_wpm":4`))
+    expect elmer.put(path, written).int_at("effective_wpm") == effective_wpm
+    for course in [add_course(written), path] {
+      first = elmer.post("{course}/enrolment", "")
+      expect first.int_at("character_wpm") == character_wpm
+      expect first.int_at("effective_wpm") == effective_wpm
+    }
+  })
+}
+
+test "an effective speed that's given is refused if it's too high, or isn't a speed" {
+  with_server(() => {
+    for given in ["8", "2", "null"] {
+      written = with_speeds(`"character_wpm":5,"effective_wpm":` + given)
+      refused = log_in("elmer").post("/courses", written)
+      expect refused.status() == 400 and refused.text_at("field") == "effective_wpm"
+    }
+  })
+}
+
 test "an old session needs the password to delete the account" {
   with_server(() => {
     ann = sign_up("ann")
