@@ -72,6 +72,27 @@ test "spacing can't be tighter than the characters' own speed" {
   expect bad_field(Draft { ..usual, effective_wpm: 21 }) == "effective_wpm"
 }
 
+test "whichever speeds are given or left out, only one that's given can be refused" {
+  speeds: List<Int?> = List.filled_by(79, i => if i == 0 { none } else { i + 2 })
+  for character_wpm in speeds {
+    for effective_wpm in speeds {
+      var body = `{"title":"Koch","teaching_order":"KM","alphabet":{"K":"-.-","M":"--"}`
+      if character_wpm is some(wpm) { body.add(",\"character_wpm\":{wpm}") }
+      if effective_wpm is some(wpm) { body.add(",\"effective_wpm\":{wpm}") }
+      (written, fastest) = (json.decode<Draft>(body + "}"), character_wpm else 20)
+      if effective_wpm is some(wpm) and wpm > fastest {
+        expect bad_field(written) == "effective_wpm"
+        continue
+      }
+
+      expect bad_field(written) is none
+      pace = written.to_course().first_pace
+      expect pace.character_wpm == fastest
+      expect pace.effective_wpm == (effective_wpm else if fastest < 8 { fastest } else { 8 })
+    }
+  }
+}
+
 test "a word list has each word once, in the alphabet's case" {
   alphabet = draft([("K", "-.-"), ("M", "--")], "KM").to_course().alphabet
   expect WordList(["km", " mmk ", "KM"], alphabet).words == ["KM", "MMK"]
