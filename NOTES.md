@@ -70,8 +70,9 @@ None.
   groups.
 - Characters always sound at one speed, and only the gaps between them change (Farnsworth spacing).
   So tighter spacing is the rise in speed that never comes together with a new character.
-- Speeds are 3 to 80 wpm, and a course's are 20 and 8 unless it gives others. At 3 wpm, falling behind
-  gives `repeat` with groups of three.
+- Speeds are 3 to 80 wpm. Unless a course gives others when it's made or revised, its character speed
+  is 20, and its effective speed is 8 or its character speed, whichever is lower.
+- At 3 wpm, falling behind gives `repeat` with groups of three.
 - A learner may choose any whole effective speed from 3 to their own character speed. That changes
   only the gaps of their open exercise, and isn't a copy or spacing's turn. A copy is recorded at the
   speed that's in force when it's sent, and the coach goes on from there.

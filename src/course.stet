@@ -11,6 +11,7 @@ pub const placeholder: Char = '*'
 // With only one character, there would be nothing to tell apart.
 pub const first_lesson_size = 2
 
+const usual_effective_wpm = 8
 const max_alphabet_size = 200
 const max_list_size = 5_000
 const max_word_length = 30
@@ -23,13 +24,15 @@ pub data Course { title: Title, alphabet: Alphabet, teaching_order: List<Char>, 
     and teaching_order.all(character => alphabet.has(character))
 
 // A course as it's written in JSON.
-pub data Draft is Json {
+pub data Draft {
   title: Title,
   alphabet: Map<Text, Code>,
   teaching_order: Text,
   character_wpm: Wpm = 20,
-  effective_wpm: Wpm = 8,
+  effective_wpm: Wpm? = none,
 }
+
+pub Draft is Json { null_is_none = false }
 
 // Returns the characters that a text stands for. Morse has no case, and spaces aren't characters.
 // An accent joins the letter before it, unless it's `known` as a character of its own. Then it's
@@ -100,8 +103,9 @@ pub fn Draft.to_course(self) -> Course {
     fail invalid("teaching_order", "has a character twice")
   }
 
-  if @effective_wpm > @character_wpm { fail invalid("effective_wpm", "is above character_wpm") }
-  first_pace = Pace { character_wpm: @character_wpm, effective_wpm: @effective_wpm }
+  effective_wpm = @effective_wpm else min(usual_effective_wpm, @character_wpm)
+  if effective_wpm > @character_wpm { fail invalid("effective_wpm", "is above character_wpm") }
+  first_pace = Pace { character_wpm: @character_wpm, effective_wpm }
   Course { title: @title, alphabet, teaching_order, first_pace }
 }
 
