@@ -130,9 +130,6 @@ fn has_mixed_run(marks: [Mark]) -> Bool {
   for done in 0..marks.size {
     invariant start <= done and stretches_before(marks, done) == judged + [marks[start..done]]
     invariant is_found == judged.any(stretch => is_lost(stretch, is_behind: false))
-    invariant every character: Char {
-      if only_misses_of(marks, character) { not is_found }
-    }
 
     if not is_between_stretches(marks, done) { continue }
     is_found = is_found or fell_behind_in(marks[start..done], is_behind: false)
