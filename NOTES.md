@@ -1,7 +1,9 @@
 # Notes
 
 ## Open questions
-None.
+- **Should a speed that was chosen under an earlier build be lowered to keep rule 3?** Not now. Someone
+  who had a new character and had already chosen more speed may keep or lower it, so that one copy can
+  still have both. The other way would be for the upgrade to put them back at their last copy's speed.
 
 ## Rules that always hold
 1. If I drop one character, that's one mistake, and the rest of my line is still right.
@@ -79,8 +81,7 @@ None.
 - While a character is shaky, choosing a speed above the present one gets 409 `shaky`, even if it's
   to undo a lower choice.
 - Until the exercise that brings a new character has been copied, raising the speed above the last
-  copy's gets 409 `new_character`. A learner's first two characters aren't new in that sense. Someone
-  who had already chosen a higher speed under an earlier build may keep or lower it.
+  copy's gets 409 `new_character`. A learner's first two characters aren't new in that sense.
 - A choice gets 401 or 404 before 400, and 400 before either 409.
 - Only a learner's last 20 copies in each course are kept, and sticking points come from those. A
   character is weak if it was missed at least twice and over a tenth of the time, outside lost runs.

@@ -61,17 +61,17 @@ character that went by uncaught.
 A kana that the keyboard has joined to its mark, such as ガ, is read as カ and ゛ where the mark is a
 character of its own and ガ isn't. That goes for copies, words and teaching orders, and the alphabet may
 have either ゛ and ゜ (U+309B and U+309C) or their combining forms. No other look-alikes are matched.
-Korean letters such as ㄱ and ㅏ have to be typed apart, since 가 is another character. So is a half-width
-kana, or a typed ゛ where the alphabet has only the combining mark.
+Korean letters such as ㄱ and ㅏ have to be typed apart, since 가 is another character. A half-width kana
+is wrong too, and so is a typed ゛ where the alphabet has only the combining mark.
 
 ## Shaky characters
 
-Each time a character is sent outside a lost run is a hearing of it. It's shaky while at least five
-of the learner's last 20 hearings of it were left out, typed as `*` or confused. The `report_card`
-gives `heard`, `missed` and `shaky` for each of their characters. Their summary's `shaky` has the
-shaky ones, with the most missed first, and `needs_help` is true while one of those was the focus of
-at least three `relearn` or `drill` exercises in their last 20 copies. It's also true while their last
-ten copies all failed, even if nothing is shaky.
+Each time a character is sent outside a lost run is a hearing of it, with one exception below. It's
+shaky while at least five of the learner's last 20 hearings of it were left out, typed as `*` or
+confused. The `report_card` gives `heard`, `missed` and `shaky` for each of their characters. Their
+summary's `shaky` has the shaky ones, with the most missed first, and `needs_help` is true while one of
+those was the focus of at least three `relearn` or `drill` exercises in their last 20 copies. It's also
+true while their last ten copies all failed, even if nothing is shaky.
 
 Misses of one and the same character, such as JJ, are a lost run only if the copy has another run
 that's more than that. A copy can't always settle this, so the rule can be wrong in both directions:
@@ -79,10 +79,10 @@ that's more than that. A copy can't always settle this, so the rule can be wrong
 - If each run that a learner loses is all one character, its misses count against that character.
   For a copy's only run, with 2 characters learned, that happens to about half of the runs of two, a
   third of the runs of three and a tenth of the runs of five. With 12 characters, it's about 15%, 5%
-  and 1%. Losing just the last character of each group is never a run.
+  and 1%. A `*` for just the last character of each group is a single miss too.
 - Someone who really can't catch a character, and loses another beside it, looks as if they fell
-  behind. A beginner who misses every K and one M is slowed down, with nothing shaky yet, after about
-  three such first copies in four.
+  behind. A beginner who types `*` for every K and one M is slowed down, with nothing shaky yet, after
+  about three such first copies in four.
 
 A line with extra characters can match by chance. So in a failed copy that has one, a correct mark
 isn't a hearing of a character that was already shaky, even if the learner really knew it. That's all
@@ -140,7 +140,7 @@ The numbers are those of the rules in NOTES.md. These limits apply to several of
   are the reading with the fewest mistakes. While a learner has few characters, a real lost run is
   often marked partly as confusions or single misses, and those count against them. That can happen
   if they guess, slip elsewhere in the line, type too many `*` or lose several runs, or if each run is
-  all one character, such as KK.
+  all one character, such as KK. REVIEWS.md has examples, with figures from earlier builds.
 
 1. **One dropped character is one mistake.**
    - Proved, from the typed text to the saved marks and the reply's marks and count: if a copy only
@@ -192,7 +192,8 @@ The numbers are those of the rules in NOTES.md. These limits apply to several of
      and never after a failed copy that's marked as having an extra character.
    - Proved: the coach doesn't choose `review` after such a copy.
    - Only tested: that each miss is recorded, that the hearings are the last 20 in the order sent,
-     and that the step is `relearn`, with its exercise.
+     that correct marks count in all other cases, and that the step is
+     `relearn`, with its exercise.
 9. **A lost run makes nothing shaky.**
    - Proved for every route: a copy adds no more misses to a character than its confusions and single
      misses outside the lost runs that are marked.
@@ -213,7 +214,8 @@ The numbers are those of the rules in NOTES.md. These limits apply to several of
     - Proved: it changes no other enrolment, and no course or word list. One that's refused changes
       nothing at all.
 
-The report card, the order of `shaky`, `needs_help` and a course's list of characters are only tested.
+The report card, the order of `shaky`, `needs_help`, a course's list of characters and the speeds that
+it has by default are only tested.
 
 Checked on every write, and not proved: a course with learners keeps even the characters that none
 of them has met, and the limits on how many courses and word lists there are. test/largest.py runs
