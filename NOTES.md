@@ -1,15 +1,11 @@
 # Notes
 
-## Open questions
-- **Should a speed that was chosen under an earlier build be lowered to keep rule 3?** Not now. Someone
-  who had a new character and had already chosen more speed may keep or lower it, so that one copy can
-  still have both. The other way would be for the upgrade to put them back at their last copy's speed.
-
 ## Rules that always hold
 1. If I drop one character, that's one mistake, and the rest of my line is still right.
 2. I'm never sent a character that I haven't been introduced to, and each one keeps the sound that
    it was introduced with.
-3. From one of my copies to the next, I never get both more characters and more speed.
+3. From one of my copies to the next, I never get both more characters and more speed. A speed that I
+   chose under an earlier build stands, though, even if I had a new character then.
 4. A dash lasts exactly three dots, at every speed.
 5. What I lost by falling behind is never held against me as a confusion.
 6. Each exercise is marked once, and a copy that was acknowledged is never lost.
