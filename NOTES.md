@@ -33,7 +33,8 @@
   learned, 30% with 5 and 10% with 12. The opposite happens too: with 2 characters, someone who mixes
   up 15% and misses none is shown a lost run in about one copy in seven.
 - A space isn't a character, and those in a copy are ignored. A typed `i` is always `I`, so an
-  alphabet's `İ` has to be typed as a capital.
+  alphabet's `İ` has to be typed as a capital. What a keyboard substitutes, such as `…` for `...`,
+  counts as wrong.
 - Where a copy can be read in several ways, it gets the fewest mistakes, then the most correct
   characters, then the fewest unbroken stretches of mistakes. So two swapped characters are one extra
   and one dropped.
@@ -86,14 +87,17 @@
   `idempotency-key` header gets the first reply, for a day, even if the learner has since left the
   course. If that reply was too large to keep, as with 1,500 marks, it gets 409 `already_done`.
 - Anyone who can reach the service may sign up as a learner, and only the admin appoints instructors.
-  So a stranger who enrols keeps a course from being deleted until the admin removes them. Each
-  account can hold about half a megabyte of memory in each course, and one address may make 600
-  accounts an hour.
+  So a stranger who enrols keeps a course from being deleted until the admin removes them. One
+  address may make 600 accounts an hour.
+- An account's kept copies take up to about half a megabyte of memory in each course, and the replies
+  that are kept for its retries take more. With a new `idempotency-key` each time, 2,000 long copies
+  took the server from 21 to 70 MB.
 - It's one club, so each instructor may edit every course and see every learner.
 - The admin may delete their own account. Starting the server with another `ADMIN_NAME` makes a new
-  admin, and starting it with the same one doesn't.
+  admin, and starting it with the same one doesn't. A new admin can't remove or dismiss the old one.
 - An alphabet's entries are single Unicode characters with different codes, so a prosign needs a
-  stand-in such as `=`. `*` can't be one. The teaching order may leave some out.
+  stand-in such as `=`. `*` can't be one. The teaching order may leave some out. Two letters can't
+  share a code, as Russian Е and Ё do.
 - A revised course's speeds apply only to those who enrol later, its teaching order to each learner's
   next new character, and its codes at once. A revision that changes the code of a character that
   any of its present learners has been introduced to is refused (409). To correct such a code, the

@@ -140,7 +140,7 @@ The numbers are those of the rules in NOTES.md. These limits apply to several of
   are the reading with the fewest mistakes. While a learner has few characters, a real lost run is
   often marked partly as confusions or single misses, and those count against them. That can happen
   if they guess, slip elsewhere in the line, type too many `*` or lose several runs, or if each run is
-  all one character, such as KK. REVIEWS.md has examples, with figures from earlier builds.
+  all one character, such as KK.
 
 1. **One dropped character is one mistake.**
    - Proved, from the typed text to the saved marks and the reply's marks and count: if a copy only
