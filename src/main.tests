@@ -1,5 +1,4 @@
 // These tests run the real server on a simulated network, disk and clock.
-import json
 import tasks
 import server/access_test { Customer }
 import server/request_search
@@ -7,23 +6,12 @@ import server/two_worlds
 import server/scenarios {
   Reply, TestClient, anonymous, as_user, becomes_true, day, kill, power_loss, start, wait,
 }
+import ./scenes {
+  with_server, sign_up, log_in, small_course, koch_course, some_words, add_course, enrolled, hear,
+  send_copy, practice_once, copy_well, leave_out_k, star_k, relearn_k, choose,
+}
 
 with scenarios
-
-fn with_server(scene: fn()) {
-  scenarios.run(main, settings: ["ADMIN_NAME=elmer", "ADMIN_PASSWORD=elmer password"], scene)
-}
-
-fn sign_up(name: Str) -> TestClient {
-  as_user(name).with_login(anonymous().post("/join", "name={name}&password={name}+password", :form))
-}
-
-fn log_in(name: Str) -> TestClient {
-  as_user(name)
-    .with_login(anonymous().post("/login", "name={name}&password={name}+password", :form))
-}
-
-const small_course: Str = `{"title":"First steps","teaching_order":"kmsh","alphabet":{"k":"-.-","m":"--","s":"...","h":"...."}}`
 
 test "only an instructor can add a course" {
   with_server(() => {
@@ -82,46 +70,6 @@ test "an old session needs the password to delete the account" {
   })
 }
 
-// Adds a course, and returns its path.
-fn add_course(written: Str) -> Text {
-  "/courses/{log_in("elmer").post("/courses", written).text_at("id")}"
-}
-
-fn enrolled(name: Str, path: Str) -> TestClient {
-  learner = sign_up(name)
-  expect learner.post("{path}/enrolment", "").status() == 201
-  learner
-}
-
-data Tone is json.Json { tone_ms: Int, silence_ms: Int }
-
-const ear: [(Str, Str)] = [
-  ("-.-", "K"),
-  ("--", "M"),
-  ("...", "S"),
-  ("....", "H"),
-  ("..-", "U"),
-  (".-..", "カ"),
-  ("..", "゛"),
-]
-
-// Decodes an exercise at 20 words a minute from its durations alone, as a learner has to.
-fn hear(issued: Reply) -> Text {
-  var heard = "", code = ""
-  signal = json.try_decode<List<Tone>>(issued.json_at("signal")) else panic("not a signal")
-  for tone in signal {
-    expect tone.tone_ms == 60 or tone.tone_ms == 180
-    code.add(if tone.tone_ms == 60 { "." } else { "-" })
-    if tone.silence_ms == 60 { continue }
-    (_, letter) = ear.first_where(((known, _)) => known == code) else panic("unknown code {code}")
-    heard.add(letter)
-    code.clear()
-    if tone.silence_ms > issued.int_at("timing.character_gap_ms") { heard.add(" ") }
-  }
-
-  heard.trim()
-}
-
 test "a new learner gets the first two characters, and the same exercise until they copy it" {
   with_server(() => {
     path = add_course(small_course)
@@ -150,22 +98,6 @@ test "there's no exercise for someone who isn't in the course" {
     expect ann.delete("{path}/enrolment").status() == 204
     expect ann.get("{path}/exercise").status() == 404
   })
-}
-
-fn send_copy(learner: TestClient, path: Str, issued: Reply, typed: Str) -> Reply {
-  body = json.object().put("text", typed).finish()
-  learner.post("{path}/exercises/{issued.text_at("id")}/copy", body)
-}
-
-// Fetches the open exercise, and types what `to_typed` makes of its sound.
-fn practice_once(learner: TestClient, path: Str, to_typed: fn(Str) -> Text) -> Reply {
-  issued = learner.get("{path}/exercise")
-  send_copy(learner, path, issued, to_typed(hear(issued)))
-}
-
-// Returns the action that follows a perfect copy.
-fn copy_well(learner: TestClient, path: Str) -> Text {
-  practice_once(learner, path, heard => heard.lower_ascii()).text_at("next.action")
 }
 
 test "dropping the first character is one mistake" {
@@ -274,8 +206,6 @@ test "after a power cut, a copy is still there, and only its own retry gets its 
     expect send_copy(ann, path, issued, hear(issued)).text_at("error") == "not_open"
   })
 }
-
-const some_words: Str = `{"words":["km","mk","kk","mm","kmk","shh","msk"]}`
 
 test "instructors keep word lists" {
   with_server(() => {
@@ -465,12 +395,6 @@ test "instructors see each learner's sticking points, and learners see only thei
   })
 }
 
-const koch_course: Str = embed "../samples/koch.json"
-
-fn leave_out_k(learner: TestClient, path: Str) -> Reply {
-  practice_once(learner, path, heard => heard.replace("K", ""))
-}
-
 fn report_card(learner: TestClient, path: Str) -> Text {
   learner.get("{path}/progress").json_at("report_card")
 }
@@ -493,21 +417,6 @@ test "a character that's always left out is shaky, as the learner and instructor
     expect elmer.get("{path}/learners").json_at("learners.0") == own.json_at("learner")
   })
 }
-
-// Types `*` for the first `count` Ks, and gets the rest right.
-fn star_k(learner: TestClient, path: Str, count: Int) -> Reply {
-  practice_once(learner, path, heard => {
-    var typed = "", left = count
-    for letter in heard.chars {
-      typed.push_char(if letter == 'K' and left > 0 { '*' } else { letter })
-      if letter == 'K' { left -= 1 }
-    }
-
-    typed
-  })
-}
-
-const relearn_k: Str = `{"action":"relearn","characters":"K"}`
 
 test "a shaky character is relearned at the same speed, until at most four in twenty are missed" {
   with_server(() => {
@@ -657,10 +566,6 @@ test "the character that most find shaky is listed first, and ties go by Unicode
     _ = practice_once(enrolled("bo", path), path, heard => heard.replace("M", ""))
     expect tallies(elmer, path) == ["M 2 1", "H 1 0", "K 2 0", "S 1 0"]
   })
-}
-
-fn choose(learner: TestClient, path: Str, effective_wpm: Int) -> Reply {
-  learner.put("{path}/spacing", json.object().put("effective_wpm", effective_wpm).finish())
 }
 
 fn speed_of(learner: TestClient, path: Str) -> Int {
