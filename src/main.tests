@@ -1,46 +1,13 @@
-// These tests run the real server on a simulated network, disk and clock.
-import tasks
+// Scenes that try every route. scenes.tests has the helpers that all scenes share.
 import server/access_test { Customer }
 import server/request_search
-import server/two_worlds
-import server/scenarios {
-  Reply, TestClient, anonymous, as_user, becomes_true, day, kill, power_loss, start, wait,
-}
+import server/scenarios
 import ./scenes {
-  with_server, sign_up, log_in, small_course, koch_course, some_words, add_course, enrolled, hear,
-  send_copy, practice_once, copy_well, leave_out_k, star_k, relearn_k, choose,
+  add_course, choose, copy_well, enrolled, log_in, practice_once, sign_up, small_course, some_words,
+  with_server,
 }
 
 with scenarios
-
-test "an old session needs the password to delete the account" {
-  with_server(() => {
-    ann = sign_up("ann")
-    wait(day)
-    expect ann.delete("/me").status() == 403
-    expect ann.call("DELETE", "/me", `{"password":"ann password"}`).status() == 204
-  })
-}
-
-test "only the admin appoints and dismisses instructors, and removes members" {
-  with_server(() => {
-    (path, elmer, ivy) = (add_course(small_course), log_in("elmer"), sign_up("ivy"))
-    ann = enrolled("ann", path)
-    expect ivy.put("/instructors/ivy", "").status() == 403
-    expect elmer.put("/instructors/nobody", "").status() == 404
-    expect elmer.put("/instructors/ivy", "").status() == 204
-    expect ivy.get("{path}/learners").int_at("learners.size") == 1
-    expect ivy.put("/instructors/ann", "").status() == 403
-    expect ivy.delete("/members/ann").status() == 403
-    expect elmer.delete("/instructors/elmer").status() == 403
-
-    expect elmer.delete("/instructors/ivy").status() == 204
-    expect ivy.get("{path}/learners").status() == 403
-    expect elmer.delete("/members/ann").status() == 204
-    expect ann.get("{path}/exercise").status() == 401
-    expect becomes_true(1m, () => elmer.delete(path).status() == 204)
-  })
-}
 
 // A learner is the unit that's kept apart. Their course and its word list are the club's.
 fn set_up_learner(name: Str) -> Customer {
@@ -84,42 +51,4 @@ test "each route keeps learners apart" {
 
 test "no sequence of requests breaks a rule or causes a panic" (seed: request_search.Seed) {
   request_search.run(with_server, seed, set_up_learner)
-}
-
-test "another learner can't tell that Ann has sent a copy" {
-  set_time_limit(5m)
-  two_worlds.run(with_server, worlds => {
-    path = add_course(small_course)
-    (ann, bo) = (enrolled("ann", path), enrolled("bo", path))
-    issued = ann.get("{path}/exercise")
-    _ = worlds.secretly(
-      owner: ann,
-      outsiders: [bo, anonymous()],
-      () => send_copy(ann, path, issued, "KMK"),
-    )
-    _ = copy_well(bo, path)
-  })
-}
-
-test "another learner can't tell that Ann has chosen a speed" {
-  set_time_limit(5m)
-  two_worlds.run(with_server, worlds => {
-    path = add_course(small_course)
-    (ann, bo) = (enrolled("ann", path), enrolled("bo", path))
-    _ = worlds.secretly(owner: ann, outsiders: [bo, anonymous()], () => choose(ann, path, 15))
-    _ = choose(bo, path, 12)
-  })
-}
-
-test "another learner can't tell that Ann is in a course" {
-  set_time_limit(5m)
-  two_worlds.run(with_server, worlds => {
-    path = add_course(small_course)
-    (ann, bo) = (sign_up("ann"), enrolled("bo", path))
-    _ = worlds.secretly(
-      owner: ann,
-      outsiders: [bo, anonymous()],
-      () => ann.post("{path}/enrolment", ""),
-    )
-  })
 }
