@@ -1,3 +1,5 @@
+import ./samples { Letter, characters_of }
+
 // Shows each mark as its character if it's correct, and otherwise as x (wrong), _ (dropped) or +.
 fn marked(sent: Str, typed: Str) -> Text {
   shown: List<Text> = align(sent.char_list(), typed.char_list()).map(mark => match mark {
@@ -27,11 +29,6 @@ test marked {
   "ПРИВЕТ", "ПРВЕТ"     => "ПР_ВЕТ"
 }
 
-// With so few letters, chance matches and ties are common.
-type Letter = k | m | r
-
-fn characters(letters: [Letter]) -> List<Char> { letters.map(letter => Char(letter.name[0])) }
-
 fn stretches(marks: [Mark]) -> Int {
   marks.split_where(mark => mark is :correct(_)).count(stretch => not stretch.is_empty())
 }
@@ -41,7 +38,7 @@ test "a run that's cut out of a line is marked as one stretch of dropped charact
   run: List<Letter>,
   after: List<Letter>,
 ) {
-  marks = align(characters(before + run + after), characters(before + after))
+  marks = align(characters_of(before + run + after), characters_of(before + after))
   expect marks.count(mark => mark is :dropped(_)) == run.size
   expect marks.count(mark => mark is :correct(_)) == before.size + after.size
   expect stretches(marks) == min(run.size, 1)
@@ -71,8 +68,8 @@ fn badness(marks: [Mark]) -> (Int, Int, Int) {
 type ShortLine = List<Letter> where it.size <= 5
 
 test "no other alignment is better" (sent: ShortLine, typed: ShortLine) {
-  marks = align(characters(sent), characters(typed))
-  candidates = all_alignments(characters(sent), characters(typed))
+  marks = align(characters_of(sent), characters_of(typed))
+  candidates = all_alignments(characters_of(sent), characters_of(typed))
   expect candidates.has(marks)
   expect candidates.all(other => badness(marks) <= badness(other))
 }

@@ -1,3 +1,5 @@
+import ./samples { Letter }
+
 fn marked(sent: [Char], typed: Str) -> Attempt {
   line = Exercise { kind: :words, focus: [], words: [copy sent] }
   mark(line, Pace { character_wpm: 20, effective_wpm: 8 }, typed, Moment.epoch())
@@ -41,10 +43,7 @@ test "a sharp s is right in either case" {
   expect marked(['K', sent], "k{typed}").diagnosis() == Diagnosis {}
 }
 
-type Letter = k | m | r
 type Catch = right | in_lower_case | after_a_space | left_out | starred | guessed(Letter)
-
-fn Letter.character(self) -> Char { Char(@name.upper_ascii()[0]) }
 
 test "a copy is read a character at a time, and only guesses can be confusions" (
   steps: List<(Letter, Catch)>,
@@ -52,16 +51,16 @@ test "a copy is read a character at a time, and only guesses can be confusions" 
   var typed = ""
   for (letter, how) in steps {
     typed.add(match how {
-      :right => "{letter.character()}"
+      :right => "{letter.character}"
       :in_lower_case => "{letter.name}"
-      :after_a_space => " {letter.character()}"
+      :after_a_space => " {letter.character}"
       :left_out => ""
       :starred => "*"
       :guessed(other) => "{other.name}"
     })
   }
 
-  copied = marked(steps.map(((letter, _)) => letter.character()), typed)
+  copied = marked(steps.map(((letter, _)) => letter.character), typed)
   expect copied.marks.filter_map(each => each.typed())
     == typed.replace(" ", "").upper_ascii().char_list()
   expect copied.diagnosis().mistakes()
@@ -98,7 +97,7 @@ test "missing just one character, in any way, is never a lost run or falling beh
     )
   }
 
-  copied = marked(steps.map(((letter, _)) => letter.character()), typed)
+  copied = marked(steps.map(((letter, _)) => letter.character), typed)
   expect copied.diagnosis() == Diagnosis { dropped: List.filled(misses, 'K') }
-  expect not copied.fell_behind(shakiest.map(letter => letter.character()))
+  expect not copied.fell_behind(shakiest.map(letter => letter.character))
 }

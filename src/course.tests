@@ -1,3 +1,5 @@
+import ./samples
+
 fn draft(alphabet: [(Text, Code)], teaching_order: Str) -> Draft {
   Draft { title: "Koch", alphabet: Map.of_pairs(alphabet), teaching_order }
 }
@@ -26,7 +28,7 @@ test "whatever character an alphabet has, typing it in any case gives that chara
   for number in 0..0x110000 {
     written = Char.of(u32(number)) else continue
 
-    // Its lower case is also I's, and a course doesn't say that it's Turkish. NOTES.md asks.
+    // Its lower case is also I's, and a course doesn't say that it's Turkish.
     if written == 'İ' { continue }
     for typed in [unicode.lower_char(written), unicode.title_char(written)] {
       if typed == written { continue }
@@ -160,11 +162,10 @@ test "Korean letters have to be typed apart" {
   expect characters_in("ㄱㅏ가", ['ㄱ', 'ㅏ']) == ['ㄱ', 'ㅏ', '가']
 }
 
-const sample_course: [u8] = embed "../samples/koch.json"
 const sample_words: [u8] = embed "../samples/words.json"
 
 test "the samples are a whole course and words for it" {
-  koch = json.decode<Draft>(sample_course).to_course()
+  koch = samples.koch_course()
   expect koch.teaching_order.size == 41 and koch.alphabet.size == 41
   words = json.parse(sample_words).at("words").decode<List<Text>>()
   expect WordList(words, koch.alphabet).words == words

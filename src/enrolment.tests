@@ -1,10 +1,15 @@
-import json
 import ./morse
+import ./samples { FirstLetter, characters_of, koch_course, tally }
 
-fn koch() -> Course {
+fn five_letter_course() -> Course {
   alphabet: Map<Text, morse.Code> =
     Map.of_pairs([("K", "-.-"), ("M", "--"), ("R", ".-."), ("S", "..."), ("H", "....")])
-  course.Draft { title: "Koch", alphabet, teaching_order: "KMRSH", effective_wpm: 16 }.to_course()
+  course.Draft {
+    title: "Five letters",
+    alphabet,
+    teaching_order: "KMRSH",
+    effective_wpm: 16,
+  }.to_course()
 }
 
 const words: List<Text> = ["KM", "MK", "KK", "MM", "KMK", "MRS", "SHH"]
@@ -12,18 +17,18 @@ const words: List<Text> = ["KM", "MK", "KK", "MM", "KMK", "MRS", "SHH"]
 fn Enrolment.text(self) -> Text { course.text_of(@exercise.characters()) }
 
 fn Enrolment.answer(edit self, typed: Str, edit rng: Rng) -> Step {
-  @submit(typed, koch(), () => words, "next", Moment.epoch(), edit rng).step
+  @submit(typed, five_letter_course(), () => words, "next", Moment.epoch(), edit rng).step
 }
 
 // Returns a learner who has every character, at full speed.
 fn graduate(edit rng: Rng) -> Enrolment {
-  var enrolled = Enrolment(koch(), "first", edit rng)
+  var enrolled = Enrolment(five_letter_course(), "first", edit rng)
   for _ in 0..7 { _ = enrolled.answer(enrolled.text(), edit rng) }
   enrolled
 }
 
 test "a character that keeps being dropped is relearned, and then practiced beside the newest" {
-  var rng = random.new(1), enrolled = Enrolment(koch(), "first", edit rng)
+  var rng = random.new(1), enrolled = Enrolment(five_letter_course(), "first", edit rng)
   for _ in 0..2 { _ = enrolled.answer(enrolled.text(), edit rng) }
   expect enrolled.exercise.focus == ['R']
   for _ in 0..3 {
@@ -76,7 +81,7 @@ test "drills count toward needing help, until their copies are no longer kept" {
 }
 
 test "relearning one character is no reason for help with another" {
-  var rng = random.new(1), enrolled = Enrolment(koch(), "first", edit rng)
+  var rng = random.new(1), enrolled = Enrolment(five_letter_course(), "first", edit rng)
   for _ in 0..3 {
     _ = enrolled.answer(enrolled.text().replace("K", ""), edit rng)
   }
@@ -86,7 +91,7 @@ test "relearning one character is no reason for help with another" {
 }
 
 test "one pass starts the count of failures again" {
-  var rng = random.new(1), enrolled = Enrolment(koch(), "first", edit rng)
+  var rng = random.new(1), enrolled = Enrolment(five_letter_course(), "first", edit rng)
   for _ in 0..9 { _ = enrolled.answer("", edit rng) }
   _ = enrolled.answer(enrolled.text(), edit rng)
   for copies in 1..=21 {
@@ -106,20 +111,19 @@ test "a finished course alternates words with groups, and keeps the last twenty 
   expect enrolled.copy_count == 22 and enrolled.recent.size == 20
 }
 
-const sample_course: [u8] = embed "../samples/koch.json"
 const line_a: Str = "KMKMM KKKMM MKMKM KKKKM KKKMM MKMKM KKMMM KKMMM MMKKK KMKMM"
 const line_b: Str = "KKKKM MKMMM KMMKM MKKKK KMKKM KMMMK KMMMK KKMMM KKKMM MMKMK"
 
 fn beginner() -> Enrolment {
   var rng = random.new(1)
-  Enrolment(json.decode<course.Draft>(sample_course).to_course(), "first", edit rng)
+  Enrolment(koch_course(), "first", edit rng)
 }
 
 // Sends a copy, supposing that the open exercise was `line`.
 fn Enrolment.copy_line(edit self, line: Str, typed: Str) -> Outcome {
   var rng = random.new(1)
   @exercise.words = line.words().map(word => word.char_list())
-  taught = json.decode<course.Draft>(sample_course).to_course()
+  taught = koch_course()
   @submit(typed, taught, () => [], "next", Moment.epoch(), edit rng)
 }
 
@@ -143,12 +147,11 @@ test "a beginner who stops halfway, with one slip, is slowed down, and no charac
   expect outcome.step == :widen_spacing and enrolled.level.pace.effective_wpm == 7
 }
 
-type Letter = k | m
-type Letters = List<Letter> where 2 <= it.size <= 5
+type Letters = List<FirstLetter> where 2 <= it.size <= 5
 data Group { caught: Letters, lost: Letters }
 type Groups = List<Group> where it.size <= 6
 
-fn spelled(letters: [Letter]) -> Text { letters.map(letter => letter.name.upper_ascii()).join("") }
+fn spelled(letters: [FirstLetter]) -> Text { course.text_of(characters_of(letters)) }
 
 // One of the runs has both characters, so the copy can't be put down to trouble with either.
 test "whichever runs a beginner loses, each is found, and none counts against a character" (
@@ -180,24 +183,20 @@ fn shaky_on_k() -> Enrolment {
   enrolled
 }
 
-fn Enrolment.tally(self, character: Char) -> (Int, Int) {
-  (@hearings.heard(character), @hearings.missed(character))
-}
-
 test "having K and M the wrong way round doesn't clear a shaky K" {
   var enrolled = shaky_on_k()
   outcome =
     enrolled.copy_line(line_b, "MMMMK KMKKK MKKMK KMMMM MKMMK MKKKM MKKKM MMKKK MMMKK KKMKM")
   found = outcome.attempt.diagnosis()
   expect found.mistakes() == 18 and found.extra.size == 5
-  expect enrolled.tally('K') == (20, 20) and enrolled.tally('M') == (20, 4)
+  expect tally(enrolled.hearings, 'K') == (20, 20) and tally(enrolled.hearings, 'M') == (20, 4)
   expect outcome.step is :drill(_)
 }
 
 test "typing far too much doesn't clear a shaky K" {
   var enrolled = shaky_on_k()
   expect enrolled.copy_line(line_b, "KM".repeat(50)).step == :relearn('K')
-  expect enrolled.tally('K') == (20, 20)
+  expect tally(enrolled.hearings, 'K') == (20, 20)
 }
 
 test "a shaky K is cleared by a pass with an extra character, or a failure with none" {
@@ -206,7 +205,7 @@ test "a shaky K is cleared by a pass with an extra character, or a failure with 
     (enrolled.text() + "Z", Step.resume),
     (enrolled.text().replace("M", "*"), Step.relearn('M')),
   )
-  expect enrolled.answer(typed, edit rng) == step and enrolled.tally('K') == (20, 0)
+  expect enrolled.answer(typed, edit rng) == step and tally(enrolled.hearings, 'K') == (20, 0)
 }
 
 // What the upgrade makes of this enrolment, if it was saved without `has_new_character`.
@@ -224,7 +223,7 @@ fn Enrolment.is_upgraded_as_it_is(self) -> Bool {
 }
 
 test "an upgrade doesn't take the newest character for new because it has long been out of focus" {
-  var rng = random.new(1), enrolled = Enrolment(koch(), "first", edit rng)
+  var rng = random.new(1), enrolled = Enrolment(five_letter_course(), "first", edit rng)
   for _ in 0..2 { _ = enrolled.answer(enrolled.text(), edit rng) }
   expect enrolled.has_new_character and enrolled.is_upgraded_as_it_is()
   typed_for_k = each("*", "M")
@@ -259,7 +258,7 @@ test "whatever a learner types or chooses, the rules hold, and good copies then 
   habits: Habits,
   seed: Int,
 ) {
-  var rng = random.new(seed), enrolled = Enrolment(koch(), "first", edit rng)
+  var rng = random.new(seed), enrolled = Enrolment(five_letter_course(), "first", edit rng)
   var last_copied: Level? = none, failures_in_a_row = 0
   for habit in habits {
     expect enrolled.is_upgraded_as_it_is()

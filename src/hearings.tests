@@ -1,6 +1,4 @@
-import ./samples { copy_short_by, copy_with, hearings_of, perfect_copy }
-
-fn Hearings.tally(self, character: Char) -> (Int, Int) { (@heard(character), @missed(character)) }
+import ./samples { FirstLetter, copy_short_by, copy_with, hearings_of, perfect_copy, tally }
 
 fn marked_as(take marks: List<Mark>) -> Attempt { Attempt { ..perfect_copy(), marks } }
 
@@ -8,15 +6,15 @@ test "a character is missed if it's left out, typed as `*` or confused, and is s
   typed = each("", "*", "X")
   (four, five) =
     (hearings_of([copy_with([("S", typed, 4)])]), hearings_of([copy_with([("S", typed, 5)])]))
-  expect four.tally('S') == (10, 4) and not four.is_shaky('S')
-  expect five.tally('S') == (10, 5) and five.is_shaky('S')
-  expect five.tally('K') == (10, 0) and five.tally('X') == (0, 0)
+  expect tally(four, 'S') == (10, 4) and not four.is_shaky('S')
+  expect tally(five, 'S') == (10, 5) and five.is_shaky('S')
+  expect tally(five, 'K') == (10, 0) and tally(five, 'X') == (0, 0)
 }
 
 test "only the last twenty hearings count, in the order sent" {
   (missed_early, half_a_line) = (copy_with([("S", "", 6)]), copy_short_by(25))
-  expect hearings_of([missed_early, perfect_copy()]).tally('S') == (20, 6)
-  expect hearings_of([missed_early, perfect_copy(), half_a_line]).tally('S') == (20, 1)
+  expect tally(hearings_of([missed_early, perfect_copy()]), 'S') == (20, 6)
+  expect tally(hearings_of([missed_early, perfect_copy(), half_a_line]), 'S') == (20, 1)
 }
 
 test "nothing in a lost run is a hearing, even if it's correct" {
@@ -40,26 +38,26 @@ test "in a failed copy with an extra character, only what was shaky before it lo
   earlier = copy_with([("K", "X", 5), ("M", "X", 4)])
   doubtful = marked_as(copy_with([("K", "X", 2), ("R", "X", 5)]).marks + [:extra(each('Z', '*'))])
   hearings = hearings_of([earlier, doubtful])
-  expect "KMR".char_list().map(it => hearings.tally(it)) == [(12, 7), (20, 4), (20, 5)]
-  expect Hearings.of_old_copies([earlier, doubtful]).tally('K') == (20, 7)
+  expect "KMR".char_list().map(it => tally(hearings, it)) == [(12, 7), (20, 4), (20, 5)]
+  expect tally(Hearings.of_old_copies([earlier, doubtful]), 'K') == (20, 7)
 }
 
 test "an old enrolment's lost runs aren't recounted by later rules" {
   copies = [marked_as(alignment.align("KKMMKM".char_list(), "**MM**".char_list()))]
-  expect Hearings.of_old_copies(copies).tally('K') == (2, 2)
-  expect hearings_of(copies).tally('K') == (0, 0)
+  expect tally(Hearings.of_old_copies(copies), 'K') == (2, 2)
+  expect tally(hearings_of(copies), 'K') == (0, 0)
 }
 
-type Letter = k | m
 type Catch = right | left_out | starred | guessed | with_an_extra
 
 // The model goes by where the lost runs are said to be, and forgets nothing.
-test "the hearings agree with a list of all that was sent" (copies: List<List<(Letter, Catch)>>) {
+test "the hearings agree with a list of all that was sent" (
+  copies: List<List<(FirstLetter, Catch)>>,
+) {
   var hearings = Hearings {}, history = List<Mark>()
   for _ in 0..3 {
     for steps in copies {
-      marks =
-        steps.flat_map(((letter, how)) => marks_for(if letter is :k { 'K' } else { 'M' }, how))
+      marks = steps.flat_map(((letter, how)) => marks_for(letter.character, how))
       hearings.add_copy(marked_as(marks))
       sent = marks.filter(it => it is not :extra(_))
       is_failed = 10 * marks.count(it => it is not :correct(_)) > sent.size
@@ -76,7 +74,8 @@ test "the hearings agree with a list of all that was sent" (copies: List<List<(L
 
       for character in "KM".chars {
         latest = latest_of(history, character)
-        expect hearings.tally(character) == (latest.size, latest.count(it => it is not :correct(_)))
+        expect tally(hearings, character)
+          == (latest.size, latest.count(it => it is not :correct(_)))
       }
     }
   }

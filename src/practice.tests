@@ -1,9 +1,10 @@
 // Scenes of enrolling and sending copies. spacing.tests has those of choosing a speed.
 import tasks
 import server/scenarios { kill, power_loss, start }
+import ./samples { koch_json }
 import ./scenes {
-  add_course, copy_well, enrolled, hear, koch_course, leave_out_k, practice_once, relearn_k,
-  send_copy, sign_up, small_course, star_k, with_server,
+  add_course, copy_well, enrolled, hear, leave_out_k, practice_once, relearn_k, send_copy, sign_up,
+  small_course, star_k, with_server,
 }
 
 with scenarios
@@ -101,7 +102,7 @@ test "a confusion is drilled" {
 
 test "a shaky character is relearned at the same speed, until at most four in twenty are missed" {
   with_server(() => {
-    path = add_course(koch_course)
+    path = add_course(koch_json)
     ann = enrolled("ann", path)
     expect leave_out_k(ann, path).json_at("next") == relearn_k
     open = ann.get("{path}/exercise")
@@ -124,7 +125,7 @@ test "a shaky character is relearned at the same speed, until at most four in tw
 
 test "losing a shaky character isn't falling behind, but losing the others is" {
   with_server(() => {
-    path = add_course(koch_course)
+    path = add_course(koch_json)
     ann = enrolled("ann", path)
     _ = leave_out_k(ann, path)
     marked = practice_once(ann, path, heard => {
@@ -148,7 +149,7 @@ test "losing a shaky character isn't falling behind, but losing the others is" {
 
 test "a character that's shaky from being confused is drilled first" {
   with_server(() => {
-    path = add_course(koch_course)
+    path = add_course(koch_json)
     ann = enrolled("ann", path)
     expect practice_once(ann, path, _ => "M".repeat(50)).json_at("next")
       == `{"action":"drill","characters":"KM"}`

@@ -1,8 +1,8 @@
 // Scenes of what learners and instructors are shown of how it's going.
 import server/scenarios { TestClient, anonymous, kill, start }
+import ./samples { koch_json }
 import ./scenes {
-  add_course, copy_well, enrolled, koch_course, leave_out_k, log_in, practice_once, small_course,
-  with_server,
+  add_course, copy_well, enrolled, leave_out_k, log_in, practice_once, small_course, with_server,
 }
 
 with scenarios
@@ -49,7 +49,7 @@ const blank_card: Str = `[{"character":"K","heard":0,"missed":0,"shaky":false},{
 
 test "a character that's always left out is shaky, as the learner and instructors see" {
   with_server(() => {
-    (path, elmer) = (add_course(koch_course), log_in("elmer"))
+    (path, elmer) = (add_course(koch_json), log_in("elmer"))
     ann = enrolled("ann", path)
     expect ann.get("{path}/progress").text_at("learner.shaky") == ""
     marked = leave_out_k(ann, path)
@@ -65,7 +65,7 @@ test "a character that's always left out is shaky, as the learner and instructor
 
 test "hearings outlast their copies and a restart, but not leaving the course" {
   with_server(() => {
-    path = add_course(koch_course)
+    path = add_course(koch_json)
     ann = enrolled("ann", path)
     _ = leave_out_k(ann, path)
     for _ in 0..21 { expect practice_once(ann, path, _ => "").status() == 200 }
@@ -86,7 +86,7 @@ test "hearings outlast their copies and a restart, but not leaving the course" {
 
 test "a learner needs help while a character is still shaky after three relearnings" {
   with_server(() => {
-    (path, elmer) = (add_course(koch_course), log_in("elmer"))
+    (path, elmer) = (add_course(koch_json), log_in("elmer"))
     ann = enrolled("ann", path)
     for copies in 1..=4 {
       _ = leave_out_k(ann, path)
@@ -101,7 +101,7 @@ test "a learner needs help while a character is still shaky after three relearni
 
 test "a learner needs help while their last ten copies all failed, though nothing is shaky" {
   with_server(() => {
-    (path, elmer) = (add_course(koch_course), log_in("elmer"))
+    (path, elmer) = (add_course(koch_json), log_in("elmer"))
     ann = enrolled("ann", path)
     for copies in 1..=10 {
       _ = practice_once(ann, path, _ => "")
@@ -132,7 +132,7 @@ fn tallies(instructor: TestClient, path: Str) -> List<Text> {
 
 test "instructors see how many learners have met each character, and how many find it shaky" {
   with_server(() => {
-    (path, elmer) = (add_course(koch_course), log_in("elmer"))
+    (path, elmer) = (add_course(koch_json), log_in("elmer"))
     _ = enrolled("dee", add_course(small_course))
     expect elmer.get("{path}/characters").body == `{"characters":[]}`
     (ann, _, cy) = (enrolled("ann", path), enrolled("bob", path), enrolled("cy", path))

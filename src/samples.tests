@@ -1,8 +1,26 @@
-// Marked copies for other tests to use.
+// Courses, letters and marked copies for other tests to use.
+import json
 import ./attempt { Attempt }
+import ./course { Course, Draft }
 import ./exercise { Exercise }
 import ./hearings { Hearings }
 import ./morse { Pace }
+
+pub const koch_json: Str = embed "../samples/koch.json"
+
+pub fn koch_course() -> Course { json.decode<Draft>(koch_json).to_course() }
+
+// With so few letters, chance matches and ties are common.
+pub table Letter | character: Char {
+  k              | 'K'
+  m              | 'M'
+  r              | 'R'
+}
+
+// The two that a beginner has.
+pub type FirstLetter = Letter where it is :k | :m
+
+pub fn characters_of(letters: [Letter]) -> List<Char> { letters.map(letter => letter.character) }
 
 // Fifty characters, with ten of each.
 const line: Str = "KMRSH RKHMS MSKHR HRMKS SHKRM KRSMH MHRSK RSMKH HKSRM SMHKR"
@@ -39,6 +57,11 @@ pub fn hearings_of(copies: [Attempt]) -> Hearings {
   var heard = Hearings()
   for copied in copies { heard.add_copy(copied) }
   heard
+}
+
+// How often the character was heard, and how often it was missed.
+pub fn tally(heard: Hearings, character: Char) -> (Int, Int) {
+  (heard.heard(character), heard.missed(character))
 }
 
 fn copy_of(typed: Str) -> Attempt {

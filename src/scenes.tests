@@ -25,8 +25,6 @@ pub fn log_in(name: Str) -> TestClient {
 
 pub const small_course: Str = `{"title":"First steps","teaching_order":"kmsh","alphabet":{"k":"-.-","m":"--","s":"...","h":"...."}}`
 
-pub const koch_course: Str = embed "../samples/koch.json"
-
 pub const some_words: Str = `{"words":["km","mk","kk","mm","kmk","shh","msk"]}`
 
 // Adds a course, and returns its path.

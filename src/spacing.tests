@@ -1,9 +1,10 @@
 // Scenes of a learner choosing their own speed.
 import tasks
 import server/scenarios { TestClient, anonymous, kill, start }
+import ./samples { koch_json }
 import ./scenes {
-  add_course, choose, copy_well, enrolled, hear, koch_course, leave_out_k, log_in, practice_once,
-  relearn_k, send_copy, sign_up, star_k, with_server,
+  add_course, choose, copy_well, enrolled, hear, leave_out_k, log_in, practice_once, relearn_k,
+  send_copy, sign_up, star_k, with_server,
 }
 
 with scenarios
@@ -18,7 +19,7 @@ const add_u: Str = `{"action":"add_character","characters":"U"}`
 
 test "choosing a speed changes only the open exercise's gaps, and the coach goes on from it" {
   with_server(() => {
-    path = add_course(koch_course)
+    path = add_course(koch_json)
     ann = enrolled("ann", path)
     first = ann.get("{path}/exercise")
     expect first.json_at("timing")
@@ -42,7 +43,7 @@ test "choosing a speed changes only the open exercise's gaps, and the coach goes
 
 test "choosing a speed isn't a copy, and doesn't give spacing another turn" {
   with_server(() => {
-    path = add_course(koch_course)
+    path = add_course(koch_json)
     ann = enrolled("ann", path)
     expect copy_well(ann, path) == "tighten_spacing"
     before = ann.get("{path}/progress")
@@ -59,7 +60,7 @@ test "choosing a speed isn't a copy, and doesn't give spacing another turn" {
 
 test "the coach doesn't go past the fastest or the slowest choice" {
   with_server(() => {
-    path = add_course(koch_course)
+    path = add_course(koch_json)
     (ann, bob) = (enrolled("ann", path), enrolled("bob", path))
     expect choose(ann, path, 20).status() == 200 and choose(bob, path, 3).status() == 200
     expect practice_once(ann, path, heard => heard).json_at("next") == add_u
@@ -70,7 +71,7 @@ test "the coach doesn't go past the fastest or the slowest choice" {
 
 test "a choice is for one learner in one course, and outlasts a restart but not leaving" {
   with_server(() => {
-    (path, second, elmer) = (add_course(koch_course), add_course(koch_course), log_in("elmer"))
+    (path, second, elmer) = (add_course(koch_json), add_course(koch_json), log_in("elmer"))
     (ann, _) = (enrolled("ann", path), enrolled("bob", path))
     expect ann.post("{second}/enrolment", "").status() == 201
     expect choose(ann, path, 12).status() == 200
@@ -93,7 +94,7 @@ test "a choice is for one learner in one course, and outlasts a restart but not 
 
 test "someone who has no open exercise is refused a choice in the same way, whatever they send" {
   with_server(() => {
-    (path, bob) = (add_course(koch_course), sign_up("bob"))
+    (path, bob) = (add_course(koch_json), sign_up("bob"))
     ann = enrolled("ann", path)
     cases: List<(TestClient, Text, Int)> = [
       (anonymous(), path, 401),
@@ -111,7 +112,7 @@ test "someone who has no open exercise is refused a choice in the same way, what
 
 test "a speed that isn't whole or in range is refused, and the present one changes nothing" {
   with_server(() => {
-    path = add_course(koch_course)
+    path = add_course(koch_json)
     ann = enrolled("ann", path)
     first = ann.get("{path}/exercise")
     asked: List<Text> = ["2", "21", "12.5", "-12", "99999999999999999999", `"12"`, "null"]
@@ -129,9 +130,9 @@ test "a speed that isn't whole or in range is refused, and the present one chang
 
 test "a choice is limited by the learner's own character speed, and not the course's" {
   with_server(() => {
-    path = add_course(koch_course)
+    path = add_course(koch_json)
     ann = enrolled("ann", path)
-    revised = koch_course.replace(`"character_wpm": 20`, `"character_wpm": 25`)
+    revised = koch_json.replace(`"character_wpm": 20`, `"character_wpm": 25`)
     expect log_in("elmer").put(path, revised).int_at("character_wpm") == 25
     bob = enrolled("bob", path)
     expect choose(ann, path, 22).status() == 400 and choose(bob, path, 22).status() == 200
@@ -140,7 +141,7 @@ test "a choice is limited by the learner's own character speed, and not the cour
 
 test "while a character is shaky, a learner may keep or lower their speed, but not raise it" {
   with_server(() => {
-    path = add_course(koch_course)
+    path = add_course(koch_json)
     ann = enrolled("ann", path)
     _ = leave_out_k(ann, path)
     (open, own) = (ann.get("{path}/exercise"), ann.get("{path}/progress"))
@@ -161,7 +162,7 @@ test "while a character is shaky, a learner may keep or lower their speed, but n
 
 test "a new character is first copied no faster than the copy that earned it" {
   with_server(() => {
-    path = add_course(koch_course)
+    path = add_course(koch_json)
     ann = enrolled("ann", path)
     for _ in 0..2 { _ = copy_well(ann, path) }
     open = ann.get("{path}/exercise")
@@ -189,7 +190,7 @@ test "a new character is first copied no faster than the copy that earned it" {
 
 test "when a choice and a copy arrive together, one follows the other" {
   with_server(() => {
-    path = add_course(koch_course)
+    path = add_course(koch_json)
     ann = enrolled("ann", path)
     issued = ann.get("{path}/exercise")
     (marked, chosen) = simulate(only: [], () => {
@@ -205,7 +206,7 @@ test "when a choice and a copy arrive together, one follows the other" {
 
 test "a higher speed never slips past a copy that earns a character" {
   with_server(() => {
-    path = add_course(koch_course)
+    path = add_course(koch_json)
     ann = enrolled("ann", path)
     _ = copy_well(ann, path)
     issued = ann.get("{path}/exercise")
@@ -221,7 +222,7 @@ test "a higher speed never slips past a copy that earns a character" {
 
 test "a higher speed never slips past a copy that makes a character shaky" {
   with_server(() => {
-    path = add_course(koch_course)
+    path = add_course(koch_json)
     ann = enrolled("ann", path)
     issued = ann.get("{path}/exercise")
     (marked, chosen) = simulate(only: [], () => {
@@ -238,7 +239,7 @@ test "a higher speed never slips past a copy that makes a character shaky" {
 
 test "whatever fails, an acknowledged choice is kept, and a late retry doesn't undo a later step" {
   with_server(() => {
-    path = add_course(koch_course)
+    path = add_course(koch_json)
     ann = enrolled("ann", path)
     with_key = ann.with_header("idempotency-key", "first choice")
     reply = simulate(() => choose(with_key, path, 15))

@@ -7,7 +7,7 @@ import ./morse
 // Returns whether the rules let Ann make the edit, when she has this role. She and Bo are enrolled.
 fn is_allowed(role: Int, make_edit: fn(edit State)) -> Bool {
   var before = State {}
-  for id in ["koch", "unused"] { before.courses.put(id, sample_course()) }
+  for id in ["koch", "unused"] { before.courses.put(id, three_letter_course()) }
   for name in ["ann", "bo"] { enrol(edit before, name) }
   var after = copy before, tx = saved_state.fake_tx("ann", Moment.epoch(), role: role)
   make_edit(edit after)
@@ -15,18 +15,21 @@ fn is_allowed(role: Int, make_edit: fn(edit State)) -> Bool {
   tx.broken_rule is none
 }
 
-fn sample_course() -> Course {
+fn three_letter_course() -> Course {
   alphabet: Map<Text, morse.Code> = Map.of_pairs([("K", "-.-"), ("M", "--"), ("S", "...")])
   course.Draft { title: "Koch", alphabet, teaching_order: "KMS" }.to_course()
 }
 
 fn enrol(edit state: State, name: Str) {
   var rng = random.new(1)
-  state.enrolments.put((name, "koch"), Private(name, Enrolment(sample_course(), "first", edit rng)))
+  state.enrolments.put(
+    (name, "koch"),
+    Private(name, Enrolment(three_letter_course(), "first", edit rng)),
+  )
 }
 
 fn add_courses(edit state: State, count: Int) {
-  for i in 0..count { state.courses.put("{i}", sample_course()) }
+  for i in 0..count { state.courses.put("{i}", three_letter_course()) }
 }
 
 fn add_lists(edit state: State, count: Int) {
@@ -53,7 +56,7 @@ test "a course has at most 20 word lists" {
 }
 
 test "a course with learners keeps its characters" {
-  var smaller = sample_course()
+  var smaller = three_letter_course()
   smaller.teaching_order = ['K', 'M']
   expect is_allowed(instructor_role, state => state.courses.put("koch", smaller))
   _ = smaller.alphabet.swap_remove('S')
@@ -63,7 +66,7 @@ test "a course with learners keeps its characters" {
 }
 
 fn recoded(character: Char) -> Course {
-  var revised = sample_course()
+  var revised = three_letter_course()
   revised.alphabet[character] = "-..-"
   revised
 }
@@ -94,10 +97,10 @@ test "a removed member's results are deleted, and nobody else's are" {
 // Gives Ann this many perfect copies in one change. The first tightens her spacing, and the second
 // adds a character.
 fn copy_perfectly(edit state: State, times: Int) {
-  var rng = random.new(1), enrolled = Enrolment(sample_course(), "first", edit rng)
+  var rng = random.new(1), enrolled = Enrolment(three_letter_course(), "first", edit rng)
   for _ in 0..times {
     typed = course.text_of(enrolled.exercise.characters())
-    _ = enrolled.submit(typed, sample_course(), () => [], "next", Moment.epoch(), edit rng)
+    _ = enrolled.submit(typed, three_letter_course(), () => [], "next", Moment.epoch(), edit rng)
   }
 
   state.enrolments.put(("ann", "koch"), Private("ann", enrolled))
