@@ -1,3 +1,4 @@
+import ./diagnosis { Diagnosis }
 import ./morse
 import ./samples { FirstLetter, characters_of, koch_course, tally }
 
@@ -16,9 +17,17 @@ const words: List<Text> = ["KM", "MK", "KK", "MM", "KMK", "MRS", "SHH"]
 
 fn Enrolment.text(self) -> Text { course.text_of(@exercise.characters()) }
 
-fn Enrolment.answer(edit self, typed: Str, edit rng: Rng) -> Step {
-  @submit(typed, five_letter_course(), () => words, "next", Moment.epoch(), edit rng).step
+// Sends a copy of the open exercise, and returns the step that follows.
+fn Enrolment.answer(
+  edit self,
+  typed: Str,
+  edit rng: Rng,
+  taught: Course = five_letter_course(),
+) -> Step {
+  @submit(typed, taught, () => words, "next", Moment.epoch(), edit rng).step
 }
+
+fn Enrolment.last_diagnosis(self) -> Diagnosis { @recent[@recent.size - 1].diagnosis() }
 
 // Returns a learner who has every character, at full speed.
 fn graduate(edit rng: Rng) -> Enrolment {
@@ -114,37 +123,36 @@ test "a finished course alternates words with groups, and keeps the last twenty 
 const line_a: Str = "KMKMM KKKMM MKMKM KKKKM KKKMM MKMKM KKMMM KKMMM MMKKK KMKMM"
 const line_b: Str = "KKKKM MKMMM KMMKM MKKKK KMKKM KMMMK KMMMK KKMMM KKKMM MMKMK"
 
+// A new learner in the Koch course.
 fn beginner() -> Enrolment {
   var rng = random.new(1)
   Enrolment(koch_course(), "first", edit rng)
 }
 
-// Sends a copy, supposing that the open exercise was `line`.
-fn Enrolment.copy_line(edit self, line: Str, typed: Str) -> Outcome {
+// A beginner's answer, supposing that the open exercise was `line`.
+fn Enrolment.answer_to(edit self, line: Str, typed: Str) -> Step {
   var rng = random.new(1)
   @exercise.words = line.words().map(word => word.char_list())
-  taught = koch_course()
-  @submit(typed, taught, () => [], "next", Moment.epoch(), edit rng)
+  @answer(typed, edit rng, koch_course())
 }
 
 test "a beginner who loses the end of every group is slowed down, and no character is blamed" {
   var enrolled = beginner()
-  outcome =
-    enrolled.copy_line(line_a, "KMK** KKK** MKM** KKK** KKK** MKM** KKM** KKM** MMK** KMK**")
-  found = outcome.attempt.diagnosis()
+  step = enrolled.answer_to(line_a, "KMK** KKK** MKM** KKK** KKK** MKM** KKM** KKM** MMK** KMK**")
+  found = enrolled.last_diagnosis()
   expect found.mistakes() == 20 and found.dropped.is_empty()
   expect found.lost_runs.map(run => run.mistakes) == List.filled(10, 2)
   expect enrolled.hearings.shaky(['K', 'M']).is_empty()
-  expect outcome.step == :widen_spacing and enrolled.level.pace.effective_wpm == 7
+  expect step == :widen_spacing and enrolled.level.pace.effective_wpm == 7
 }
 
 test "a beginner who stops halfway, with one slip, is slowed down, and no character is blamed" {
   var enrolled = beginner()
-  outcome = enrolled.copy_line(line_a, "KMKMM MKKMM MKMKM KKKKM KKKMM")
-  found = outcome.attempt.diagnosis()
+  step = enrolled.answer_to(line_a, "KMKMM MKKMM MKMKM KKKKM KKKMM")
+  found = enrolled.last_diagnosis()
   expect found.mistakes() == 25 and found.lost() == 25 and found.lost_runs.size == 4
   expect enrolled.hearings.missed('K') == 0 and enrolled.hearings.missed('M') == 0
-  expect outcome.step == :widen_spacing and enrolled.level.pace.effective_wpm == 7
+  expect step == :widen_spacing and enrolled.level.pace.effective_wpm == 7
 }
 
 type Letters = List<FirstLetter> where 2 <= it.size <= 5
@@ -162,40 +170,39 @@ test "whichever runs a beginner loses, each is found, and none counts against a 
   line = groups.map(group => spelled(group.caught + group.lost)).join(" ")
   typed = groups.map(group => spelled(group.caught) + "*".repeat(group.lost.size)).join(" ")
   var enrolled = beginner()
-  outcome = enrolled.copy_line(line, typed)
+  step = enrolled.answer_to(line, typed)
   expect enrolled.hearings.missed('K') == 0 and enrolled.hearings.missed('M') == 0
-  expect outcome.attempt.diagnosis().lost_runs.map(run => course.text_of(run.characters))
+  expect enrolled.last_diagnosis().lost_runs.map(run => course.text_of(run.characters))
     == groups.map(group => spelled(group.lost))
-  expect outcome.step == :widen_spacing
+  expect step == :widen_spacing
 }
 
 test "a beginner who misses only K has no lost run, and relearns it at the same speed" {
   var enrolled = beginner()
-  outcome = enrolled.copy_line(line_a, line_a.replace("K", "*"))
-  expect outcome.attempt.diagnosis().lost_runs.is_empty()
+  step = enrolled.answer_to(line_a, line_a.replace("K", "*"))
+  expect enrolled.last_diagnosis().lost_runs.is_empty()
   expect enrolled.hearings.heard('K') == 20 and enrolled.hearings.missed('K') == 20
-  expect outcome.step == :relearn('K') and enrolled.level.pace.effective_wpm == 8
+  expect step == :relearn('K') and enrolled.level.pace.effective_wpm == 8
 }
 
 fn shaky_on_k() -> Enrolment {
   var enrolled = beginner()
-  _ = enrolled.copy_line(line_a, line_a.replace("K", "*"))
+  _ = enrolled.answer_to(line_a, line_a.replace("K", "*"))
   enrolled
 }
 
 test "having K and M the wrong way round doesn't clear a shaky K" {
   var enrolled = shaky_on_k()
-  outcome =
-    enrolled.copy_line(line_b, "MMMMK KMKKK MKKMK KMMMM MKMMK MKKKM MKKKM MMKKK MMMKK KKMKM")
-  found = outcome.attempt.diagnosis()
+  step = enrolled.answer_to(line_b, "MMMMK KMKKK MKKMK KMMMM MKMMK MKKKM MKKKM MMKKK MMMKK KKMKM")
+  found = enrolled.last_diagnosis()
   expect found.mistakes() == 18 and found.extra.size == 5
   expect tally(enrolled.hearings, 'K') == (20, 20) and tally(enrolled.hearings, 'M') == (20, 4)
-  expect outcome.step is :drill(_)
+  expect step is :drill(_)
 }
 
 test "typing far too much doesn't clear a shaky K" {
   var enrolled = shaky_on_k()
-  expect enrolled.copy_line(line_b, "KM".repeat(50)).step == :relearn('K')
+  expect enrolled.answer_to(line_b, "KM".repeat(50)) == :relearn('K')
   expect tally(enrolled.hearings, 'K') == (20, 20)
 }
 
@@ -205,7 +212,8 @@ test "a shaky K is cleared by a pass with an extra character, or a failure with 
     (enrolled.text() + "Z", Step.resume),
     (enrolled.text().replace("M", "*"), Step.relearn('M')),
   )
-  expect enrolled.answer(typed, edit rng) == step and tally(enrolled.hearings, 'K') == (20, 0)
+  expect enrolled.answer(typed, edit rng, koch_course()) == step
+    and tally(enrolled.hearings, 'K') == (20, 0)
 }
 
 // What the upgrade makes of this enrolment, if it was saved without `has_new_character`.
