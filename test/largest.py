@@ -1,41 +1,11 @@
 #!/usr/bin/env python3
 """Runs the built server at its largest sizes, with learners at work together, and then kills it."""
-import json
-import os
 import random
-import subprocess
-import time
-import urllib.error
-import urllib.request
 from concurrent.futures import ThreadPoolExecutor
 
-slowest = {}
+from harness import call, slowest, start
 
-
-def start():
-    admin = {"ADMIN_NAME": "elmer", "ADMIN_PASSWORD": "a long password"}
-    server = subprocess.Popen([os.environ["PROGRAM"]], env=os.environ | admin,
-                              stdout=subprocess.PIPE, stderr=subprocess.DEVNULL)
-    assert server.stdout.readline(), "the server didn't start"
-    return server
-
-
-def call(token, method, path, body=None, status=200):
-    headers = {"content-type": "application/json"}
-    if token:
-        headers["authorization"] = f"Bearer {token}"
-    data = None if body is None else json.dumps(body).encode()
-    request = urllib.request.Request(os.environ["URL"] + path, data, headers, method=method)
-    began = time.monotonic()
-    try:
-        reply = urllib.request.urlopen(request, timeout=60)
-    except urllib.error.HTTPError as refusal:
-        reply = refusal
-    text = reply.read()
-    route = method + " /" + "/".join(path.split("?")[0].split("/")[1::2])
-    slowest[route] = max(slowest.get(route, 0), time.monotonic() - began)
-    assert reply.status == status, (method, path, reply.status, text)
-    return json.loads(text)
+admin_settings = {"ADMIN_NAME": "elmer", "ADMIN_PASSWORD": "a long password"}
 
 
 def login(name):
@@ -125,7 +95,7 @@ def type_longest_copies(name, course):
     call(token, "PUT", f"{course}/spacing", {"effective_wpm": 4}, 409)
 
 
-server = start()
+server = start(**admin_settings)
 try:
     admin = call(None, "POST", "/login", login("elmer"))["token"]
     course = add_largest_course(admin)
@@ -144,7 +114,7 @@ try:
 
     server.kill()
     server.wait()
-    server = start()
+    server = start(**admin_settings)
     assert call(admin, "GET", f"{course}/learners?limit=200") == report
     server.terminate()
     assert server.wait(30) == 0

@@ -1,45 +1,24 @@
 #!/usr/bin/env python3
 """Starts the built server on data that earlier builds wrote. A scene can't, as it has real passwords."""
-import json
-import os
 import pathlib
 import shutil
-import subprocess
-import urllib.error
-import urllib.request
 
-
-def start(data):
-    server = subprocess.Popen([os.environ["PROGRAM"]], env=os.environ | {"DATA": data},
-                              stdout=subprocess.PIPE, stderr=subprocess.DEVNULL)
-    assert server.stdout.readline(), "the server didn't start"
-    return server
+from harness import call, start
 
 
 def start_on_copy_of(golden):
     shutil.copytree(pathlib.Path(__file__).resolve().parents[1] / "golden" / golden, golden)
-    return start(golden)
-
-
-def call(token, path, body=None, method=None):
-    headers = {"content-type": "application/json"}
-    if token:
-        headers["authorization"] = f"Bearer {token}"
-    data = None if body is None else json.dumps(body).encode()
-    request = urllib.request.Request(os.environ["URL"] + path, data, headers, method=method)
-    return json.load(urllib.request.urlopen(request, timeout=60))
+    return start(DATA=golden)
 
 
 def log_in(name):
-    return call(None, "/login", {"name": name, "password": f"{name} password"})["token"]
+    return call(None, "POST", "/login", {"name": name, "password": f"{name} password"})["token"]
 
 
-def choose(token, course, wpm):
+def choose(token, course, wpm, status=200):
     """Returns the learner's new speed, or the error that refused it."""
-    try:
-        return call(token, f"{course}/spacing", {"effective_wpm": wpm}, "PUT")["effective_wpm"]
-    except urllib.error.HTTPError as refusal:
-        return json.load(refusal)["error"]
+    reply = call(token, "PUT", f"{course}/spacing", {"effective_wpm": wpm}, status)
+    return reply["effective_wpm" if status == 200 else "error"]
 
 
 def card(k_missed, is_k_shaky):
@@ -52,26 +31,26 @@ def card(k_missed, is_k_shaky):
 server = start_on_copy_of("before-hearings")
 try:
     ann = log_in("ann")
-    course = "/courses/" + call(ann, "/courses")["courses"][0]["id"]
-    exercise = call(ann, f"{course}/exercise")
+    course = "/courses/" + call(ann, "GET", "/courses")["courses"][0]["id"]
+    exercise = call(ann, "GET", f"{course}/exercise")
     assert exercise["id"] == "06648a412c80e08df37c5a333756779e"
     assert (exercise["kind"], exercise["effective_wpm"]) == ("short_groups", 7)
 
-    progress = call(ann, f"{course}/progress")
+    progress = call(ann, "GET", f"{course}/progress")
     [saved] = progress["recent"]
     assert (saved["mistakes"], saved["lost_runs"], saved["dropped"]) == (25, [], "K" * 25)
     assert progress["report_card"] == card(20, True)
     assert (progress["learner"]["shaky"], progress["learner"]["copies"]) == ("K", 1)
 
     sent = "MKKMKMMKKKMKMMKMMMKKKKKKKKKMKMMMKKMMMKMMKMKKMMMMMK"
-    marked = call(ann, f"{course}/exercises/{exercise['id']}/copy", {"text": sent})
+    marked = call(ann, "POST", f"{course}/exercises/{exercise['id']}/copy", {"text": sent})
     assert (marked["result"]["mistakes"], marked["next"]) == (0, {"action": "resume"})
 
     # The journal now has her enrolment in both versions.
     server.kill()
     server.wait()
-    server = start("before-hearings")
-    progress = call(ann, f"{course}/progress")
+    server = start(DATA="before-hearings")
+    progress = call(ann, "GET", f"{course}/progress")
     assert progress["report_card"] == card(0, False) and progress["learner"]["shaky"] == ""
 finally:
     server.kill()
@@ -82,12 +61,14 @@ finally:
 server = start_on_copy_of("before-new-character")
 try:
     ann, bob, cy = log_in("ann"), log_in("bob"), log_in("cy")
-    course = "/courses/" + call(ann, "/courses")["courses"][0]["id"]
-    assert [choose(ann, course, wpm) for wpm in (10, 5, 9)] == ["new_character", 5, 9]
-    assert [choose(bob, course, wpm) for wpm in (20, 15, 16)] == [20, 15, "new_character"]
+    course = "/courses/" + call(ann, "GET", "/courses")["courses"][0]["id"]
+    assert choose(ann, course, 10, 409) == "new_character"
+    assert [choose(ann, course, wpm) for wpm in (5, 9)] == [5, 9]
+    assert [choose(bob, course, wpm) for wpm in (20, 15)] == [20, 15]
+    assert choose(bob, course, 16, 409) == "new_character"
     assert choose(cy, course, 20) == 20
 
-    progress = call(log_in("dee"), f"{course}/progress")
+    progress = call(log_in("dee"), "GET", f"{course}/progress")
     assert (len(progress["recent"][0]["lost_runs"]), progress["recent"][0]["dropped"]) == (10, "")
     assert progress["report_card"][0] == {"character": "K", "heard": 19, "missed": 10, "shaky": True}
 finally:
