@@ -30,6 +30,19 @@ test "a course that can't be taught is refused, with the field at fault" {
   })
 }
 
+fn with_title(title: Str) -> Text { small_course.replace("First steps", title) }
+
+test "a title has from 1 to 100 characters, however many bytes those take" {
+  with_server(() => {
+    elmer = log_in("elmer")
+    expect elmer.post("/courses", with_title("\u{e9}".repeat(100))).status() == 201
+    for length in [0, 101] {
+      refused = elmer.post("/courses", with_title("\u{e9}".repeat(length)))
+      expect refused.status() == 400 and refused.text_at("field") == "title"
+    }
+  })
+}
+
 fn with_speeds(fields: Str) -> Text { small_course.replace(`"kmsh"`, `"kmsh",` + fields) }
 
 test "a course that gives no effective speed has 8, or its character speed if that's lower" {

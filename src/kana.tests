@@ -41,3 +41,23 @@ test "a perfect copy of kana has no mistakes, whether they're typed joined or ap
     expect marked.text_at("result.sent").contains("カ゛") and marked.int_at("result.mistakes") == 0
   })
 }
+
+const combining_course: Str =
+  `{"title":"Two signs","teaching_order":"カ \u3099","alphabet":{"カ":".-..","\u3099":".."}}`
+
+test "a mark that's written by itself isn't the combining one, and a half-width kana is wrong" {
+  (sent, typed) = each(("\u{3099}", "\u{309b}"), ("カ", "\u{ff76}"))
+  with_server(() => {
+    path = add_course(combining_course)
+    marked = practice_once(enrolled("ann", path), path, heard => {
+      // `hear` writes this code as the mark by itself.
+      line = heard.replace("゛", "\u{3099}")
+      (before, after) = line.cut_text(sent)
+      "{before}{typed}{after else panic("both are sent")}"
+    })
+
+    expect marked.int_at("result.mistakes") == 1 and marked.int_at("result.confusions.size") == 1
+    expect marked.text_at("result.confusions.0.sent") == sent
+    expect marked.text_at("result.confusions.0.typed") == typed
+  })
+}

@@ -98,6 +98,21 @@ test "a confusion is drilled" {
   })
 }
 
+test "a copy may have 500 characters, counting its spaces, and a longer one changes nothing" {
+  with_server(() => {
+    path = add_course(koch_json)
+    ann = enrolled("ann", path)
+    issued = ann.get("{path}/exercise")
+    refused = send_copy(ann, path, issued, hear(issued).pad_end(501))
+    expect refused.status() == 400 and refused.text_at("field") == "text"
+    expect ann.get("{path}/exercise").body == issued.body
+    expect ann.get("{path}/progress").int_at("learner.copies") == 0
+
+    marked = send_copy(ann, path, issued, hear(issued).pad_end(500))
+    expect marked.status() == 200 and marked.int_at("result.mistakes") == 0
+  })
+}
+
 // Shaky characters
 
 test "a shaky character is relearned at the same speed, until at most four in twenty are missed" {
@@ -208,5 +223,20 @@ test "after a power cut, a copy is still there, and only its own retry gets its 
     expect ann.delete("{path}/enrolment").status() == 204
     expect ann.post("{path}/enrolment", "").status() == 201
     expect send_copy(ann, path, issued, hear(issued)).text_at("error") == "not_open"
+  })
+}
+
+test "a retry gets the first reply even after the learner has left the course" {
+  with_server(() => {
+    path = add_course(koch_json)
+    ann = enrolled("ann", path)
+    (issued, with_key) = (ann.get("{path}/exercise"), ann.with_header("idempotency-key", "first"))
+    reply = send_copy(with_key, path, issued, hear(issued))
+    expect ann.delete("{path}/enrolment").status() == 204
+
+    retried = send_copy(with_key, path, issued, hear(issued))
+    expect retried.status() == 200 and retried.body == reply.body
+    expect send_copy(ann, path, issued, hear(issued)).status() == 404
+    expect ann.get("{path}/progress").status() == 404
   })
 }

@@ -37,6 +37,21 @@ test "instructors see each learner's sticking points, and learners see only thei
   })
 }
 
+test "a page has from 1 to 200 learners" {
+  with_server(() => {
+    (path, elmer) = (add_course(koch_json), log_in("elmer"))
+    _ = enrolled("ann", path)
+    for limit in [1, 200] {
+      expect elmer.get("{path}/learners?limit={limit}").status() == 200
+    }
+
+    for limit in [0, 201] {
+      refused = elmer.get("{path}/learners?limit={limit}")
+      expect refused.status() == 400 and refused.text_at("field") == "limit"
+    }
+  })
+}
+
 // The report card
 
 fn report_card(learner: TestClient, path: Str) -> Text {

@@ -1,7 +1,9 @@
 // Scenes of keeping word lists, and of practicing on their words.
 import server/scenarios
+import ./samples { koch_json }
 import ./scenes {
-  add_course, copy_well, enrolled, hear, log_in, sign_up, small_course, some_words, with_server,
+  practice_once, add_course, copy_well, enrolled, hear, log_in, sign_up, small_course, some_words,
+  with_server,
 }
 
 with scenarios
@@ -31,5 +33,25 @@ test "tighter spacing is tried on the words that the learner can spell" {
     issued = ann.get("{path}/exercise")
     expect issued.text_at("kind") == "words"
     expect Set.of(hear(issued).words().list()) == Set.of(["KM", "MK", "KK", "MM", "KMK"])
+  })
+}
+
+test "deleting a word list leaves an open exercise of its words, and later ones are groups" {
+  with_server(() => {
+    (path, elmer) = (add_course(koch_json), log_in("elmer"))
+    list = "{path}/word-lists/calls"
+    expect elmer.put(list, `{"words":["KM","MK","KK","MM","KMK"]}`).status() == 200
+    ann = enrolled("ann", path)
+    _ = copy_well(ann, path)
+    issued = ann.get("{path}/exercise")
+    expect issued.text_at("kind") == "words"
+    expect elmer.delete(list).status() == 204
+    expect ann.get("{path}/exercise").body == issued.body
+
+    marked = practice_once(ann, path, heard => heard)
+    expect marked.int_at("result.mistakes") == 0
+    expect marked.json_at("next") == `{"action":"add_character","characters":"U"}`
+    expect copy_well(ann, path) == "tighten_spacing"
+    expect ann.get("{path}/exercise").text_at("kind") == "groups"
   })
 }
