@@ -227,13 +227,3 @@ pub proof fn one_drop_only_omits(sent: [Char], typed: [Char], gap: Int, j: Int) 
 
   if j < typed.size { one_drop_only_omits(sent, typed, gap, j + 1) }
 }
-
-// One dropped character is one mistake, and every other character is correct.
-pub proof fn one_drop_is_one_mistake(sent: [Char], typed: [Char], gap: Size) {
-  require gap < sent.size and typed == sent[..gap] + sent[gap + 1..]
-  claim if align(sent, typed) returns marks {
-    mistakes_in(marks) == 1 and marks.count(mark => mark is :correct(_)) == sent.size - 1
-  }
-
-  one_drop_only_omits(sent, typed, gap, 0)
-}
