@@ -1,4 +1,5 @@
 // Lines up a typed copy with the characters that were sent.
+import ./course { placeholder }
 
 pub type Mark = correct(Char) | wrong(sent: Char, typed: Char) | dropped(Char) | extra(Char)
 
@@ -16,6 +17,14 @@ pub fn Mark.typed(self) -> Char? {
   }
 }
 
+// A sent character is skipped if it's dropped, which is to be left out, or if it's typed as `*`.
+pub fn Mark.is_skipped(self) -> Bool {
+  self is :dropped(_) or (self is :wrong(_, typed) and typed == placeholder)
+}
+
+// It's missed if it's skipped, or if another character is typed for it.
+pub fn Mark.is_missed(self) -> Bool { self is :dropped(_) | :wrong(_, _) }
+
 // Returns the marks that account for the copy with the fewest mistakes. Of several such, it takes
 // the one with the most correct characters, and then the one whose mistakes are in the fewest
 // stretches, so that a lost run isn't scattered over the line by chance matches.
@@ -27,13 +36,13 @@ pub fn align(sent: [Char], typed: [Char]) -> List<Mark> {
   }
 
   // However many characters are left out, each is one mistake, and all that was typed is correct.
-  claim if only_omits(sent, typed, 0, 0) {
+  claim if differs_only_by_drops(sent, typed, 0, 0) {
     mistakes_in(result) == sent.size - typed.size
       and result.count(mark => mark is :correct(_)) == typed.size
       and every mark in result { mark is :correct(_) | :dropped(_) }
   }
 
-  proof omissions_cost_one_each(sent, typed, 0, 0)
+  proof drops_cost_one_each(sent, typed, 0, 0)
   grid = Grid { sent, typed, fewest: fewest_mistakes_table(sent, typed) }
   ties = grid.tie_table()
   var marks = List<Mark>(), i: Size = 0, j: Size = 0
@@ -182,48 +191,48 @@ pub spec fn distance(sent: [Char], typed: [Char], i: Int, j: Int) -> Int {
 }
 
 // Whether typed[j..] is sent[i..] with some characters left out, and nothing else wrong.
-pub spec fn only_omits(sent: [Char], typed: [Char], i: Int, j: Int) -> Bool {
+pub spec fn differs_only_by_drops(sent: [Char], typed: [Char], i: Int, j: Int) -> Bool {
   decreases sent.size - i
   require 0 <= i <= sent.size and 0 <= j <= typed.size
 
   if j == typed.size { return true }
   if i == sent.size { return false }
-  (sent[i] == typed[j] and only_omits(sent, typed, i + 1, j + 1))
-    or only_omits(sent, typed, i + 1, j)
+  (sent[i] == typed[j] and differs_only_by_drops(sent, typed, i + 1, j + 1))
+    or differs_only_by_drops(sent, typed, i + 1, j)
 }
 
-proof fn omissions_cost_one_each(sent: [Char], typed: [Char], i: Int, j: Int) {
+proof fn drops_cost_one_each(sent: [Char], typed: [Char], i: Int, j: Int) {
   decreases sent.size - i
   require 0 <= i <= sent.size and 0 <= j <= typed.size
-  claim if only_omits(sent, typed, i, j) {
+  claim if differs_only_by_drops(sent, typed, i, j) {
     distance(sent, typed, i, j) == (sent.size - i) - (typed.size - j)
   }
 
   if i < sent.size and j < typed.size {
-    omissions_cost_one_each(sent, typed, i + 1, j + 1)
-    omissions_cost_one_each(sent, typed, i + 1, j)
+    drops_cost_one_each(sent, typed, i + 1, j + 1)
+    drops_cost_one_each(sent, typed, i + 1, j)
   }
 }
 
-pub proof fn omissions_add_nothing(sent: [Char], typed: [Char], i: Int, j: Int) {
+pub proof fn drops_add_nothing(sent: [Char], typed: [Char], i: Int, j: Int) {
   decreases sent.size - i
   require 0 <= i <= sent.size and 0 <= j <= typed.size
-  claim if only_omits(sent, typed, i, j) {
+  claim if differs_only_by_drops(sent, typed, i, j) {
     every k in j..typed.size { sent.has(typed[k]) }
   }
 
   if i < sent.size and j < typed.size {
-    omissions_add_nothing(sent, typed, i + 1, j + 1)
-    omissions_add_nothing(sent, typed, i + 1, j)
+    drops_add_nothing(sent, typed, i + 1, j + 1)
+    drops_add_nothing(sent, typed, i + 1, j)
   }
 }
 
-// Leaving out the one character at `gap` is such an omission.
-pub proof fn one_drop_only_omits(sent: [Char], typed: [Char], gap: Int, j: Int) {
+// Leaving out the one character at `gap` is such a difference.
+pub proof fn one_gap_is_a_drop(sent: [Char], typed: [Char], gap: Int, j: Int) {
   decreases typed.size - j
   require 0 <= gap < sent.size and typed == sent[..gap] + sent[gap + 1..] and 0 <= j <= typed.size
-  claim if j <= gap { only_omits(sent, typed, j, j) }
-  claim if j >= gap { only_omits(sent, typed, j + 1, j) }
+  claim if j <= gap { differs_only_by_drops(sent, typed, j, j) }
+  claim if j >= gap { differs_only_by_drops(sent, typed, j + 1, j) }
 
-  if j < typed.size { one_drop_only_omits(sent, typed, gap, j + 1) }
+  if j < typed.size { one_gap_is_a_drop(sent, typed, gap, j + 1) }
 }

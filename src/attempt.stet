@@ -13,14 +13,14 @@ pub fn mark(sent: Exercise, pace: Pace, typed: Str, now: Moment) -> Attempt {
   claim result.is_marking_of(typed)
 
   line = sent.characters()
-  proof alignment.omissions_add_nothing(line, as_typed(typed), 0, 0)
+  proof alignment.drops_add_nothing(line, as_typed(typed), 0, 0)
   marks = alignment.align(line, course.characters_in(typed, line))
   Attempt { at: now, pace, exercise: sent, marks }
 }
 
 pub fn Attempt.diagnosis(self) -> Diagnosis {
   claim result.confusions == diagnosis.confusions_of(@marks)
-  claim result.dropped == diagnosis.single_misses_of(@marks)
+  claim result.skipped == diagnosis.single_skips_of(@marks)
 
   diagnosis.diagnose(@marks)
 }
@@ -41,21 +41,23 @@ pub fn Attempt.is_passed(self) -> Bool {
 // Whether it failed, and lost runs were at least half of the reason. The learner's shakiest
 // character would be missed at any speed, so losing that one doesn't count.
 pub fn Attempt.fell_behind(self, shakiest: Char?) -> Bool {
-  claim if result { not @is_passed() and not @only_misses_one_character() }
+  claim if result {
+    not @is_passed() and not @mistakes_are_skips_of_one_character()
+  }
 
   outside = diagnosis.outside_lost_runs(@marks)
-  lost = uncaught_besides(@marks, shakiest) - uncaught_besides(outside, shakiest)
+  lost = misses_besides(@marks, shakiest) - misses_besides(outside, shakiest)
   not @is_passed() and 2 * lost >= @diagnosis().mistakes()
 }
 
-fn uncaught_besides(marks: [Mark], excused: Char?) -> Size {
-  marks.count(each => each is :dropped(sent) | :wrong(sent, _) and sent != excused)
+fn misses_besides(marks: [Mark], excused: Char?) -> Size {
+  marks.count(each => each.is_missed() and each.sent() != excused)
 }
 
-pub spec fn Attempt.only_misses_one_character(self) -> Bool {
+pub spec fn Attempt.mistakes_are_skips_of_one_character(self) -> Bool {
   opaque
 
-  any character: Char { diagnosis.only_misses_of(@marks, character) }
+  any character: Char { diagnosis.mistakes_are_skips_of(@marks, character) }
 }
 
 // What a learner means by a text, when it has no accents to join.
@@ -73,7 +75,7 @@ pub spec fn Attempt.is_marking_of(self, typed: Str) -> Bool {
   @marks.filter_map(each => each.sent()) == line
     and alignment.mistakes_in(@marks) == alignment.distance(line, copied, 0, 0)
     and (if meant.all(c => line.has(c)) { copied == meant })
-    and if alignment.only_omits(line, meant, 0, 0) {
+    and if alignment.differs_only_by_drops(line, meant, 0, 0) {
       alignment.mistakes_in(@marks) == line.size - meant.size
         and @marks.count(each => each is :correct(_)) == meant.size
         and every each in @marks { each is :correct(_) | :dropped(_) }
@@ -88,45 +90,40 @@ pub proof fn one_drop_spoils_nothing_else(copied: Attempt, typed: Str, line: [Ch
   claim copied.marks.count(each => each is :correct(_)) == line.size - 1
   claim if line.size >= 10 { copied.is_passed() }
 
-  alignment.one_drop_only_omits(line, as_typed(typed), gap, 0)
+  alignment.one_gap_is_a_drop(line, as_typed(typed), gap, 0)
 }
 
 // Whether typed[j..] is sent[i..] with some characters left out, and `*` in place of some others.
-spec fn only_misses(sent: [Char], typed: [Char], i: Int, j: Int) -> Bool {
+spec fn differs_only_by_skips(sent: [Char], typed: [Char], i: Int, j: Int) -> Bool {
   decreases sent.size - i
   require 0 <= i <= sent.size and 0 <= j <= typed.size
 
   if j == typed.size { return true }
   if i == sent.size { return false }
-  ((typed[j] == sent[i] or typed[j] == '*') and only_misses(sent, typed, i + 1, j + 1))
-    or only_misses(sent, typed, i + 1, j)
+  ((typed[j] == sent[i] or typed[j] == '*') and differs_only_by_skips(sent, typed, i + 1, j + 1))
+    or differs_only_by_skips(sent, typed, i + 1, j)
 }
 
-proof fn misses_cost_one_each(sent: [Char], typed: [Char], i: Int, j: Int) {
+proof fn skips_cost_one_each(sent: [Char], typed: [Char], i: Int, j: Int) {
   decreases sent.size - i
   require 0 <= i <= sent.size and 0 <= j <= typed.size
-  claim if only_misses(sent, typed, i, j) {
+  claim if differs_only_by_skips(sent, typed, i, j) {
     alignment.distance(sent, typed, i, j) <= sent.size - i - typed[j..].count(c => c != '*')
   }
 
   if i < sent.size and j < typed.size {
-    misses_cost_one_each(sent, typed, i + 1, j + 1)
-    misses_cost_one_each(sent, typed, i + 1, j)
+    skips_cost_one_each(sent, typed, i + 1, j + 1)
+    skips_cost_one_each(sent, typed, i + 1, j)
   }
 }
 
 // However much a learner loses, they have no confusions unless they guess.
-pub proof fn misses_are_never_confusions(
-  copied: Attempt,
-  typed: Str,
-  line: [Char],
-  caught: [Char],
-) {
+pub proof fn skips_are_never_confusions(copied: Attempt, typed: Str, line: [Char], caught: [Char]) {
   require copied.is_marking_of(typed) and alignment.accounts_for(copied.marks, line, caught)
-  require not line.has('*') and only_misses(line, caught, 0, 0)
+  require not line.has('*') and differs_only_by_skips(line, caught, 0, 0)
   claim if diagnosis.diagnose(copied.marks) returns found { found.confusions.size == 0 }
 
-  misses_cost_one_each(line, caught, 0, 0)
+  skips_cost_one_each(line, caught, 0, 0)
   guesses_cost_more(copied.marks)
   prove every each in copied.marks { not is_bad_guess(each) }
   prove if diagnosis.diagnose(copied.marks) returns found {
@@ -147,9 +144,9 @@ proof fn guesses_cost_more(marks: [Mark]) {
   if marks.size > 0 { guesses_cost_more(marks[..marks.size - 1]) }
 }
 
-// If a learner catches all but one character, every mistake is marked as a miss of that one,
+// If a learner catches all but one character, every mistake is marked as a skip of that one,
 // however the copy is lined up.
-pub proof fn misses_stay_with_their_character(
+pub proof fn skips_stay_with_their_character(
   copied: Attempt,
   typed: Str,
   line: [Char],
@@ -157,27 +154,27 @@ pub proof fn misses_stay_with_their_character(
   hard: Char,
 ) {
   require copied.is_marking_of(typed) and alignment.accounts_for(copied.marks, line, caught)
-  require not line.has('*') and only_misses(line, caught, 0, 0)
+  require not line.has('*') and differs_only_by_skips(line, caught, 0, 0)
   require caught.count(c => c != hard and c != '*') == line.count(c => c != hard)
-  claim copied.only_misses_one_character()
+  claim copied.mistakes_are_skips_of_one_character()
 
-  misses_cost_one_each(line, caught, 0, 0)
+  skips_cost_one_each(line, caught, 0, 0)
   other_mistakes_cost_more(copied.marks, hard)
-  prove diagnosis.only_misses_of(copied.marks, hard)
+  prove diagnosis.mistakes_are_skips_of(copied.marks, hard)
 }
 
-// A mistake that's no miss of `hard` either leaves another character uncaught, or is one more
-// mistake than the missing characters call for.
+// A mistake that's no skip of `hard` is either a miss of another character, or one more
+// mistake than the skipped characters call for.
 proof fn other_mistakes_cost_more(marks: [Mark], hard: Char) {
   require not marks.has(:correct('*'))
 
   spec (line, caught) =
     (marks.filter_map(each => each.sent()), marks.filter_map(each => each.typed()))
-  spec uncaught = line.count(c => c != hard) - caught.count(c => c != hard and c != '*')
+  spec others_missed = line.count(c => c != hard) - caught.count(c => c != hard and c != '*')
   spec needless = alignment.mistakes_in(marks) - (line.size - caught.count(c => c != '*'))
   claim marks.count(
     each => each is not :correct(_) and each != :dropped(hard) and each != :wrong(hard, '*')
-  ) <= uncaught + 2 * needless
+  ) <= others_missed + 2 * needless
 
   if marks.size > 0 { other_mistakes_cost_more(marks[..marks.size - 1], hard) }
 }

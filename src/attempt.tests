@@ -16,8 +16,8 @@ const joinable: [(Char, Char)] = [
 test "characters that were sent one by one are marked one by one" {
   (a, b) = each(joinable)
   expect marked([a, b, 'K'], "{a}{b}k").diagnosis() == Diagnosis {}
-  expect marked([a, 'K', b], "{a}{b}").diagnosis() == Diagnosis { dropped: ['K'] }
-  expect marked([a, b, 'K'], "{a}{b}*").diagnosis() == Diagnosis { dropped: ['K'] }
+  expect marked([a, 'K', b], "{a}{b}").diagnosis() == Diagnosis { skipped: ['K'] }
+  expect marked([a, b, 'K'], "{a}{b}*").diagnosis() == Diagnosis { skipped: ['K'] }
 }
 
 test "an accent that's typed after its letter joins it" {
@@ -26,7 +26,7 @@ test "an accent that's typed after its letter joins it" {
 
 test "a kana that the keyboard has joined to its voicing mark is both of them" {
   expect marked(['カ', '\u{3099}', 'キ'], "\u{30ac}キ").diagnosis() == Diagnosis {}
-  expect marked(['カ', '\u{3099}', 'キ'], "\u{30ac}").diagnosis() == Diagnosis { dropped: ['キ'] }
+  expect marked(['カ', '\u{3099}', 'キ'], "\u{30ac}").diagnosis() == Diagnosis { skipped: ['キ'] }
 }
 
 test "whichever characters a keyboard joins, a perfect copy has no mistakes" {
@@ -84,20 +84,26 @@ test "the shakiest character doesn't count as lost, but is still among the mista
   expect not marked(line, "XBCDEFGHIJKLMNOPQRX*").fell_behind('S')
 }
 
-test "missing just one character, in any way, is never a lost run or falling behind" (
+test "skipping just one character, in any way, is never a lost run or falling behind" (
   steps: List<(Letter, Catch)>,
   shakiest: Letter?,
 ) {
-  var typed = "", misses = 0
+  var typed = "", skips = 0
   for (letter, how) in steps {
-    is_missed = letter is :k and how is not :right
-    if is_missed { misses += 1 }
+    is_skipped = letter is :k and how is not :right
+    if is_skipped { skips += 1 }
     typed.add(
-      if not is_missed { "{letter.name}" } else if how is :starred | :guessed(_) { "*" } else { "" }
+      if not is_skipped {
+        "{letter.name}"
+      } else if how is :starred | :guessed(_) {
+        "*"
+      } else {
+        ""
+      }
     )
   }
 
   copied = marked(steps.map(((letter, _)) => letter.character), typed)
-  expect copied.diagnosis() == Diagnosis { dropped: List.filled(misses, 'K') }
+  expect copied.diagnosis() == Diagnosis { skipped: List.filled(skips, 'K') }
   expect not copied.fell_behind(shakiest.map(letter => letter.character))
 }

@@ -60,7 +60,10 @@ pub fn next_step(level: Level, teaching_order: [Char], recent: [Attempt], heard:
     result is :widen_spacing | :repeat
   }
 
-  claim if recent[recent.size - 1].only_misses_one_character() { result is not :widen_spacing }
+  claim if recent[recent.size - 1].mistakes_are_skips_of_one_character() {
+    result is not :widen_spacing
+  }
+
   claim level.allows(result)
 
   latest = recent[recent.size - 1]

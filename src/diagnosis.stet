@@ -13,7 +13,7 @@ pub data LostRun { at: Size, characters: List<Char>, mistakes: Size }
 pub data Diagnosis {
   confusions: List<Confusion> = [],
   lost_runs: List<LostRun> = [],
-  dropped: List<Char> = [],  // missed singly, without falling behind
+  skipped: List<Char> = [],  // singly, without falling behind
   extra: List<Char> = [],
 }
 
@@ -22,7 +22,7 @@ pub fn Diagnosis.lost(self) -> Int { @lost_runs.sum(run => run.mistakes) }
 pub fn Diagnosis.mistakes(self) -> Int {
   claim result == total(self)
 
-  @confusions.size + @lost() + @dropped.size + @extra.size
+  @confusions.size + @lost() + @skipped.size + @extra.size
 }
 
 // Judges each stretch of mistakes as a whole. It goes on until two characters in a row are correct,
@@ -33,7 +33,7 @@ pub fn diagnose(marks: [Mark]) -> Diagnosis {
   // Someone who only left characters out is never said to have confused any.
   claim every confusion in result.confusions { is_in(marks, confusion) }
 
-  // Every lost run is found, whole. The confusions and single misses are just those outside them.
+  // Every lost run is found, whole. The confusions and single skips are just those outside them.
   claim result.sorts(stretches_in(marks), shows_mixed_loss(marks))
 
   // One correct character may be luck, so it takes two in a row to part a guess from a lost run.
@@ -72,27 +72,27 @@ pub fn diagnose(marks: [Mark]) -> Diagnosis {
 // Returns the marks that are in no lost run, in the order sent.
 pub fn outside_lost_runs(marks: [Mark]) -> List<Mark> {
   claim result.filter_map(mark => as_confusion(mark)) == confusions_of(marks)
-  claim result.filter_map(mark => as_missed(mark)) == single_misses_of(marks)
+  claim result.filter_map(mark => as_skipped(mark)) == single_skips_of(marks)
   claim every mark in result { marks.has(mark) }
-  claim if any character: Char { only_misses_of(marks, character) } { result == marks }
+  claim if any character: Char { mistakes_are_skips_of(marks, character) } { result == marks }
   claim every character: Char {
-    result.count(mark => is_uncaught(mark) and mark.sent() == character)
+    result.count(mark => mark.is_missed() and mark.sent() == character)
       == times_missed(marks, character)
   }
 
   outside = outside_runs(marks, is_behind: has_mixed_run(marks))
-  proof uncaught_is_missed_or_confused(outside)
+  proof missed_is_skipped_or_confused(outside)
   outside
 }
 
-// Unless the learner `is_behind`, this keeps the runs that are all misses of one character.
+// Unless the learner `is_behind`, this keeps the runs that are all skips of one character.
 pub fn outside_runs(marks: [Mark], is_behind: Bool) -> List<Mark> {
   claim result.filter_map(mark => as_confusion(mark))
     == stretches_in(marks).flat_map(stretch => confused_in(stretch, is_behind))
-  claim result.filter_map(mark => as_missed(mark))
-    == stretches_in(marks).flat_map(stretch => dropped_in(stretch, is_behind))
+  claim result.filter_map(mark => as_skipped(mark))
+    == stretches_in(marks).flat_map(stretch => skipped_in(stretch, is_behind))
   claim every mark in result { marks.has(mark) }
-  claim if not is_behind and any character: Char { only_misses_of(marks, character) } {
+  claim if not is_behind and any character: Char { mistakes_are_skips_of(marks, character) } {
     result == marks
   }
 
@@ -102,10 +102,10 @@ pub fn outside_runs(marks: [Mark], is_behind: Bool) -> List<Mark> {
     invariant start <= done and stretches_before(marks, done) == judged + [marks[start..done]]
     invariant outside.filter_map(each => as_confusion(each))
       == judged.flat_map(stretch => confused_in(stretch, is_behind))
-    invariant outside.filter_map(each => as_missed(each))
-      == judged.flat_map(stretch => dropped_in(stretch, is_behind))
+    invariant outside.filter_map(each => as_skipped(each))
+      == judged.flat_map(stretch => skipped_in(stretch, is_behind))
     invariant every character: Char {
-      if not is_behind and only_misses_of(marks, character) { outside == marks[..start] }
+      if not is_behind and mistakes_are_skips_of(marks, character) { outside == marks[..start] }
     }
 
     if not is_between_stretches(marks, done) { continue }
@@ -119,11 +119,11 @@ pub fn outside_runs(marks: [Mark], is_behind: Bool) -> List<Mark> {
   outside
 }
 
-// Whether the copy has a lost run that's more than misses of one character, which shows that the
+// Whether the copy has a lost run that's more than skips of one character, which shows that the
 // learner is behind.
 fn has_mixed_run(marks: [Mark]) -> Bool {
   claim result == shows_mixed_loss(marks)
-  claim if any character: Char { only_misses_of(marks, character) } { not result }
+  claim if any character: Char { mistakes_are_skips_of(marks, character) } { not result }
 
   spec var judged: [[Mark]] = []
   var is_found = false, start: Size = 0
@@ -158,33 +158,33 @@ fn Diagnosis.add_stretch(edit self, stretch: [Mark], at: Size, is_behind: Bool) 
   }
 
   claim @confusions == old @confusions + confused_in(stretch, is_behind)
-  claim @dropped == old @dropped + dropped_in(stretch, is_behind)
+  claim @skipped == old @skipped + skipped_in(stretch, is_behind)
   claim @lost_runs.map(run => (run.characters, run.mistakes))
     == (old @lost_runs).map(run => (run.characters, run.mistakes)) + lost_in(stretch, is_behind)
 
   sent = stretch.filter_map(mark => mark.sent())
-  mistakes = stretch.count(mark => is_uncaught(mark))
+  mistakes = stretch.count(mark => mark.is_missed())
   is_lost_run = fell_behind_in(stretch, is_behind)
   if is_lost_run { @lost_runs.push(LostRun { at, characters: sent, mistakes }) }
   for done, mark in stretch {
     invariant total(self)
       == total(old self)
         + alignment.mistakes_in(stretch[..done])
-        + if is_lost_run { mistakes - stretch[..done].count(each => is_uncaught(each)) } else { 0 }
+        + if is_lost_run { mistakes - stretch[..done].count(each => each.is_missed()) } else { 0 }
 
     invariant @confusions
       == old @confusions
         + if is_lost_run { [] } else { stretch[..done].filter_map(each => as_confusion(each)) }
-    invariant @dropped
-      == old @dropped
-        + if is_lost_run { [] } else { stretch[..done].filter_map(each => as_missed(each)) }
+    invariant @skipped
+      == old @skipped
+        + if is_lost_run { [] } else { stretch[..done].filter_map(each => as_skipped(each)) }
 
     match mark {
       :correct(_) => {}
       :extra(typed) => @extra.push(typed)
       _ if is_lost_run => {}
-      :dropped(character) => @dropped.push(character)
-      :wrong(character, _) if is_missed(mark) => @dropped.push(character)
+      :dropped(character) => @skipped.push(character)
+      :wrong(character, _) if mark.is_skipped() => @skipped.push(character)
       :wrong(character, typed) => @confusions.push(Confusion { sent: character, typed })
     }
   }
@@ -192,13 +192,13 @@ fn Diagnosis.add_stretch(edit self, stretch: [Mark], at: Size, is_behind: Bool) 
   sent.size
 }
 
-// A stretch is a lost run if the learner didn't catch two sent characters in a row, and missed
-// either of them. But if all that went wrong is that one character was missed, the trouble is with
+// A stretch is a lost run if the learner missed two sent characters in a row, and skipped
+// either of them. But if all that went wrong is that one character was skipped, the trouble is with
 // that character, and not with the pace, unless the rest of the copy shows that they're behind.
 fn fell_behind_in(stretch: [Mark], is_behind: Bool) -> Bool {
   claim result == is_lost(stretch, is_behind)
 
-  if not is_behind and misses_one_character(stretch) { return false }
+  if not is_behind and skips_just_one_character(stretch) { return false }
   var previous: Size? = none
   for at, mark in stretch {
     invariant if previous is some(last) { last < at and stretch[last] is not :extra(_) }
@@ -208,9 +208,9 @@ fn fell_behind_in(stretch: [Mark], is_behind: Bool) -> Bool {
 
     if mark is :extra(_) { continue }
     if previous is some(last)
-        and is_uncaught(stretch[last])
-        and is_uncaught(mark)
-        and (is_missed(stretch[last]) or is_missed(mark)) {
+        and stretch[last].is_missed()
+        and mark.is_missed()
+        and (stretch[last].is_skipped() or mark.is_skipped()) {
       return true
     }
 
@@ -220,15 +220,9 @@ fn fell_behind_in(stretch: [Mark], is_behind: Bool) -> Bool {
   false
 }
 
-fn misses_one_character(stretch: [Mark]) -> Bool {
-  first = stretch.first_where(mark => is_missed(mark)) else return false
-  stretch.all(mark => mark is :correct(_) or (is_missed(mark) and mark.sent() == first.sent()))
-}
-
-fn is_uncaught(mark: Mark) -> Bool { mark is :dropped(_) | :wrong(_, _) }
-
-fn is_missed(mark: Mark) -> Bool {
-  mark is :dropped(_) or (mark is :wrong(_, typed) and typed == placeholder)
+fn skips_just_one_character(stretch: [Mark]) -> Bool {
+  first = stretch.first_where(mark => mark.is_skipped()) else return false
+  stretch.all(mark => mark is :correct(_) or (mark.is_skipped() and mark.sent() == first.sent()))
 }
 
 spec fn is_in(marks: [Mark], confusion: Confusion) -> Bool {
@@ -237,7 +231,7 @@ spec fn is_in(marks: [Mark], confusion: Confusion) -> Bool {
 
 spec fn total(diagnosis: Diagnosis) -> Int {
   lost = diagnosis.lost_runs.sum(run => run.mistakes)
-  diagnosis.confusions.size + lost + diagnosis.dropped.size + diagnosis.extra.size
+  diagnosis.confusions.size + lost + diagnosis.skipped.size + diagnosis.extra.size
 }
 
 // The marks between one that ends a stretch and the next. A stretch may be empty.
@@ -265,7 +259,7 @@ spec fn Diagnosis.sorts(self, stretches: [[Mark]], is_behind: Bool) -> Bool {
   @lost_runs.map(run => (run.characters, run.mistakes))
       == stretches.flat_map(stretch => lost_in(stretch, is_behind))
     and @confusions == stretches.flat_map(stretch => confused_in(stretch, is_behind))
-    and @dropped == stretches.flat_map(stretch => dropped_in(stretch, is_behind))
+    and @skipped == stretches.flat_map(stretch => skipped_in(stretch, is_behind))
 }
 
 // All that may be held against a character: the mistakes outside lost runs.
@@ -273,12 +267,12 @@ pub spec fn confusions_of(marks: [Mark]) -> [Confusion] {
   stretches_in(marks).flat_map(stretch => confused_in(stretch, shows_mixed_loss(marks)))
 }
 
-pub spec fn single_misses_of(marks: [Mark]) -> [Char] {
-  stretches_in(marks).flat_map(stretch => dropped_in(stretch, shows_mixed_loss(marks)))
+pub spec fn single_skips_of(marks: [Mark]) -> [Char] {
+  stretches_in(marks).flat_map(stretch => skipped_in(stretch, shows_mixed_loss(marks)))
 }
 
 pub spec fn times_missed(marks: [Mark], character: Char) -> Int {
-  single_misses_of(marks).count(other => other == character)
+  single_skips_of(marks).count(other => other == character)
     + confusions_of(marks).count(other => other.sent == character)
 }
 
@@ -287,16 +281,16 @@ spec fn shows_mixed_loss(marks: [Mark]) -> Bool {
 }
 
 spec fn is_lost(stretch: [Mark], is_behind: Bool) -> Bool {
-  any miss in 0..stretch.size {
-    (any other in 0..stretch.size { is_loss(stretch, miss, other) })
-      and as_missed(stretch[miss]) is some(character)
-      and (is_behind or not only_misses_of(stretch, character))
+  any skip in 0..stretch.size {
+    (any other in 0..stretch.size { is_loss(stretch, skip, other) })
+      and as_skipped(stretch[skip]) is some(character)
+      and (is_behind or not mistakes_are_skips_of(stretch, character))
   }
 }
 
 // Each mistake is that this character was left out or typed as `*`.
-pub spec fn only_misses_of(marks: [Mark], character: Char) -> Bool {
-  every mark in marks { mark is :correct(_) or as_missed(mark) == character }
+pub spec fn mistakes_are_skips_of(marks: [Mark], character: Char) -> Bool {
+  every mark in marks { mark is :correct(_) or as_skipped(mark) == character }
 }
 
 spec fn lost_in(stretch: [Mark], is_behind: Bool) -> [(List<Char>, Int)] {
@@ -313,15 +307,15 @@ spec fn confused_in(stretch: [Mark], is_behind: Bool) -> [Confusion] {
   if is_lost(stretch, is_behind) { [] } else { stretch.filter_map(mark => as_confusion(mark)) }
 }
 
-spec fn dropped_in(stretch: [Mark], is_behind: Bool) -> [Char] {
-  if is_lost(stretch, is_behind) { [] } else { stretch.filter_map(mark => as_missed(mark)) }
+spec fn skipped_in(stretch: [Mark], is_behind: Bool) -> [Char] {
+  if is_lost(stretch, is_behind) { [] } else { stretch.filter_map(mark => as_skipped(mark)) }
 }
 
 spec fn as_confusion(mark: Mark) -> Confusion? {
   if mark is :wrong(sent, typed) and typed != '*' { Confusion { sent, typed } } else { none }
 }
 
-spec fn as_missed(mark: Mark) -> Char? {
+spec fn as_skipped(mark: Mark) -> Char? {
   if mark is :dropped(sent) | :wrong(sent, '*') { sent } else { none }
 }
 
@@ -332,11 +326,11 @@ spec fn is_clear_of_losses(marks: [Mark], confusion: Confusion) -> Bool {
 }
 
 spec fn is_apart_from_losses(marks: [Mark], at: Int) -> Bool {
-  every miss in 0..marks.size {
+  every skip in 0..marks.size {
     every other in 0..marks.size {
-      if is_loss(marks, miss, other) {
+      if is_loss(marks, skip, other) {
         any i in 0..marks.size - 1 {
-          (at < i < miss or miss < i < at)
+          (at < i < skip or skip < i < at)
             and marks[i] is :correct(_)
             and marks[i + 1] is :correct(_)
         }
@@ -345,15 +339,15 @@ spec fn is_apart_from_losses(marks: [Mark], at: Int) -> Bool {
   }
 }
 
-// One sent character was missed, and another wasn't caught, with nothing correct between them.
-spec fn is_loss(marks: [Mark], miss: Int, other: Int) -> Bool {
-  0 <= miss < marks.size
+// One sent character was skipped, and another was missed, with nothing correct between them.
+spec fn is_loss(marks: [Mark], skip: Int, other: Int) -> Bool {
+  0 <= skip < marks.size
     and 0 <= other < marks.size
-    and miss != other
-    and as_missed(marks[miss]) is not none
+    and skip != other
+    and as_skipped(marks[skip]) is not none
     and marks[other] is :dropped(_) | :wrong(_, _)
     and every i in 0..marks.size {
-      if miss < i < other or other < i < miss { marks[i] is not :correct(_) }
+      if skip < i < other or other < i < skip { marks[i] is not :correct(_) }
     }
 }
 
@@ -371,12 +365,12 @@ proof fn confusions_are_clear_of_losses(marks: [Mark], stretch: [Mark], end: Int
   }
 }
 
-proof fn uncaught_is_missed_or_confused(marks: [Mark]) {
+proof fn missed_is_skipped_or_confused(marks: [Mark]) {
   claim every character: Char {
-    marks.count(mark => is_uncaught(mark) and mark.sent() == character)
-      == marks.filter_map(mark => as_missed(mark)).count(other => other == character)
+    marks.count(mark => mark.is_missed() and mark.sent() == character)
+      == marks.filter_map(mark => as_skipped(mark)).count(other => other == character)
         + marks.filter_map(mark => as_confusion(mark)).count(other => other.sent == character)
   }
 
-  if marks.size > 0 { uncaught_is_missed_or_confused(marks[..marks.size - 1]) }
+  if marks.size > 0 { missed_is_skipped_or_confused(marks[..marks.size - 1]) }
 }

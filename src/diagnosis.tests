@@ -8,25 +8,25 @@ fn run(at: Size, text: Str) -> LostRun {
 
 const s_as_h = Confusion { sent: 'S', typed: 'H' }
 
-test "a wrong character is a confusion, and a single miss or addition is just that" {
+test "a wrong character is a confusion, and a single skip or addition is just that" {
   expect diagnosed("PARIS", "PARIS") == Diagnosis {}
   expect diagnosed("PARIS", "PARIH") == Diagnosis { confusions: [s_as_h] }
   expect diagnosed("ASSSA", "AHHHA") == Diagnosis { confusions: [s_as_h, s_as_h, s_as_h] }
-  expect diagnosed("PARIS", "PRIS") == Diagnosis { dropped: ['A'] }
-  expect diagnosed("PARIS", "P*RIS") == Diagnosis { dropped: ['A'] }
+  expect diagnosed("PARIS", "PRIS") == Diagnosis { skipped: ['A'] }
+  expect diagnosed("PARIS", "P*RIS") == Diagnosis { skipped: ['A'] }
   expect diagnosed("PARIS", "PAREIS") == Diagnosis { extra: ['E'] }
 }
 
-test "two or more missed characters in a row are a lost run" {
+test "two or more skipped characters in a row are a lost run" {
   expect diagnosed("PARIS", "PIS") == Diagnosis { lost_runs: [run(1, "AR")] }
   expect diagnosed("PARIS", "P**IS") == Diagnosis { lost_runs: [run(1, "AR")] }
   expect diagnosed("PARIS", "") == Diagnosis { lost_runs: [run(0, "PARIS")] }
 }
 
-test "misses of one and the same character are single misses, however many are in a row" {
-  expect diagnosed("HAJJIS", each("HAIS", "HA**IS", "HA*IS")) == Diagnosis { dropped: ['J', 'J'] }
-  expect diagnosed("JJAJIS", "AIS") == Diagnosis { dropped: ['J', 'J', 'J'] }
-  expect diagnosed("JJHAKK", "HA") == Diagnosis { dropped: ['J', 'J', 'K', 'K'] }
+test "skips of one and the same character are single skips, however many are in a row" {
+  expect diagnosed("HAJJIS", each("HAIS", "HA**IS", "HA*IS")) == Diagnosis { skipped: ['J', 'J'] }
+  expect diagnosed("JJAJIS", "AIS") == Diagnosis { skipped: ['J', 'J', 'J'] }
+  expect diagnosed("JJHAKK", "HA") == Diagnosis { skipped: ['J', 'J', 'K', 'K'] }
 }
 
 test "with any other mistake in their stretch, they're a lost run" {
@@ -42,15 +42,15 @@ test "in a copy that has a lost run, they're a lost run too, wherever it is" {
     == Diagnosis { lost_runs: [run(2, "JJ"), run(6, "ON")] }
   expect diagnosed("ONHAJJ", "HA") == Diagnosis { lost_runs: [run(0, "ON"), run(4, "JJ")] }
 
-  // Like any other, it takes in the mistakes beside it. Misses that aren't in a row stay single.
+  // Like any other, it takes in the mistakes beside it. Skips that aren't in a row stay single.
   expect diagnosed("JJAJISON", "**A*IS")
     == Diagnosis { lost_runs: [LostRun { ..run(0, "JJAJ"), mistakes: 3 }, run(6, "ON")] }
-  expect diagnosed("JAJISON", "AIS") == Diagnosis { lost_runs: [run(5, "ON")], dropped: ['J', 'J'] }
+  expect diagnosed("JAJISON", "AIS") == Diagnosis { lost_runs: [run(5, "ON")], skipped: ['J', 'J'] }
 }
 
 test "other mistakes elsewhere in the copy don't make them a lost run" {
   expect diagnosed("JJHASONEMT", "HAHONMTT")
-    == Diagnosis { confusions: [s_as_h], dropped: ['J', 'J', 'E'], extra: ['T'] }
+    == Diagnosis { confusions: [s_as_h], skipped: ['J', 'J', 'E'], extra: ['T'] }
 }
 
 test "a guess in the middle of a lost run isn't a confusion" {
@@ -61,7 +61,7 @@ test "a guess that's right by chance doesn't end a lost run" {
   // CDEFGH went by, and the learner got down one of them, or guessed it.
   typed = each("ABXDIJ", "ABGXIJ", "ABDIJ", "ABXDYFIJ", "AB**E*GXIJ")
   found = diagnosed("ABCDEFGHIJ", typed)
-  expect found.confusions.is_empty() and found.dropped.is_empty() and found.lost_runs.size == 1
+  expect found.confusions.is_empty() and found.skipped.is_empty() and found.lost_runs.size == 1
 }
 
 test "a correct character in a lost run is no mistake, and two in a row end the run" {
@@ -72,15 +72,15 @@ test "a correct character in a lost run is no mistake, and two in a row end the 
 }
 
 test "mistakes with a correct character between them don't make a lost run" {
-  expect diagnosed("PARIS", "PRS") == Diagnosis { dropped: ['A', 'I'] }
-  expect diagnosed("PARIS", "PAIH") == Diagnosis { confusions: [s_as_h], dropped: ['R'] }
+  expect diagnosed("PARIS", "PRS") == Diagnosis { skipped: ['A', 'I'] }
+  expect diagnosed("PARIS", "PAIH") == Diagnosis { confusions: [s_as_h], skipped: ['R'] }
 }
 
 test "confusions and lost runs in one line are told apart" {
   expect diagnosed("SUNDAYMORNINGS", "HUNMOERNIGH") == Diagnosis {
     confusions: [s_as_h, s_as_h],
     lost_runs: [run(3, "DAY")],
-    dropped: ['N'],
+    skipped: ['N'],
     extra: ['E'],
   }
 }

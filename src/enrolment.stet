@@ -191,7 +191,8 @@ pub spec fn Enrolment.is_one_copy_after(self, earlier: Enrolment) -> Bool {
       or (now.pace == was.pace
         and @exercise.focus.size == 1
         and now.characters == was.characters + @exercise.focus))
-    and (now.pace.effective_wpm >= was.pace.effective_wpm or not latest.only_misses_one_character())
+    and (now.pace.effective_wpm >= was.pace.effective_wpm
+      or not latest.mistakes_are_skips_of_one_character())
     and @hearings.follows(earlier.hearings, latest.marks)
     and (latest.is_passed()
       or not latest.marks.any(mark => mark is :extra(_))

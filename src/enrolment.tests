@@ -52,9 +52,9 @@ test "someone who never gets one character is taught it again, and is never slow
   seed: Int,
 ) {
   var rng = random.new(seed), enrolled = graduate(edit rng)
-  miss = each("", "*")
+  skip = each("", "*")
   for _ in 0..10 {
-    _ = enrolled.answer(enrolled.text().replace("S", miss), edit rng)
+    _ = enrolled.answer(enrolled.text().replace("S", skip), edit rng)
   }
 
   expect enrolled.exercise.kind == :random(:relearn) and enrolled.exercise.focus == ['S']
@@ -140,7 +140,7 @@ test "a beginner who loses the end of every group is slowed down, and no charact
   var enrolled = beginner()
   step = enrolled.answer_to(line_a, "KMK** KKK** MKM** KKK** KKK** MKM** KKM** KKM** MMK** KMK**")
   found = enrolled.last_diagnosis()
-  expect found.mistakes() == 20 and found.dropped.is_empty()
+  expect found.mistakes() == 20 and found.skipped.is_empty()
   expect found.lost_runs.map(run => run.mistakes) == List.filled(10, 2)
   expect enrolled.hearings.shaky(['K', 'M']).is_empty()
   expect step == :widen_spacing and enrolled.level.pace.effective_wpm == 7
@@ -177,7 +177,7 @@ test "whichever runs a beginner loses, each is found, and none counts against a 
   expect step == :widen_spacing
 }
 
-test "a beginner who misses only K has no lost run, and relearns it at the same speed" {
+test "a beginner who skips only K has no lost run, and relearns it at the same speed" {
   var enrolled = beginner()
   step = enrolled.answer_to(line_a, line_a.replace("K", "*"))
   expect enrolled.last_diagnosis().lost_runs.is_empty()

@@ -149,7 +149,7 @@ test "losing a shaky character isn't falling behind, but losing the others is" {
       "{line[..at]}**{line[at + 2..]}".replace("K", "*")
     })
 
-    // Two correct Ms in a row part the stretches, and each with two misses in a row is a lost run.
+    // Two correct Ms in a row part the stretches, and each with two skips in a row is a lost run.
     runs = marked.text_at("result.typed").split_text("MM").filter(it => it.contains("**")).size
     expect marked.int_at("result.mistakes") == 21 and marked.int_at("result.lost_runs.size") == runs
     expect marked.json_at("next") == relearn_k

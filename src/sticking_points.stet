@@ -54,7 +54,7 @@ fn add_copy(edit records: Map<Char, Record>, sent: [Char], found: Diagnosis) {
   claim every it: Char {
     missed_in(records, it)
       == missed_in(old records, it)
-        + found.dropped.count(other => other == it)
+        + found.skipped.count(other => other == it)
         + found.confusions.count(other => other.sent == it)
   }
 
@@ -63,7 +63,7 @@ fn add_copy(edit records: Map<Char, Record>, sent: [Char], found: Diagnosis) {
     for character in run.characters { record_of(edit records, character).heard -= 1 }
   }
 
-  for character in found.dropped { record_of(edit records, character).missed += 1 }
+  for character in found.skipped { record_of(edit records, character).missed += 1 }
   for confusion in found.confusions { record_of(edit records, confusion.sent).missed += 1 }
 }
 

@@ -69,7 +69,7 @@ pub fn of_attempt(copied: Attempt) -> AttemptView {
       characters: text_of(run.characters),
       mistakes: run.mistakes,
     }),
-    dropped: text_of(found.dropped),
+    dropped: text_of(found.skipped),
     extra: text_of(found.extra),
   }
 }
