@@ -5,6 +5,7 @@ import ./diagnosis { Diagnosis }
 import ./exercise { Exercise }
 import ./morse { Pace }
 import ./course
+import ./stretches
 
 pub data Attempt { at: Moment, pace: Pace, exercise: Exercise, marks: List<Mark> }
 
@@ -57,7 +58,7 @@ fn misses_besides(marks: [Mark], excused: Char?) -> Size {
 pub spec fn Attempt.mistakes_are_skips_of_one_character(self) -> Bool {
   opaque
 
-  any character: Char { diagnosis.mistakes_are_skips_of(@marks, character) }
+  any character: Char { stretches.mistakes_are_skips_of(@marks, character) }
 }
 
 // What a learner means by a text, when it has no accents to join.
@@ -160,7 +161,7 @@ pub proof fn skips_stay_with_their_character(
 
   skips_cost_one_each(line, caught, 0, 0)
   other_mistakes_cost_more(copied.marks, hard)
-  prove diagnosis.mistakes_are_skips_of(copied.marks, hard)
+  prove stretches.mistakes_are_skips_of(copied.marks, hard)
 }
 
 // A mistake that's no skip of `hard` is either a miss of another character, or one more

@@ -1,6 +1,9 @@
 // Sorts a copy's mistakes by their likely cause.
 import ./alignment { Mark }
-import ./course { placeholder }
+import ./stretches {
+  Stretch, as_skipped, is_clear_of_losses, mistakes_are_skips_of, shows_loss, shows_mixed_loss,
+  stretches_in,
+}
 
 pub data Confusion { sent: Char, typed: Char }
 
@@ -25,8 +28,6 @@ pub fn Diagnosis.mistakes(self) -> Int {
   @confusions.size + @lost() + @skipped.size + @extra.size
 }
 
-// Judges each stretch of mistakes as a whole. It goes on until two characters in a row are correct,
-// since the alignment can often find a match for one guess.
 pub fn diagnose(marks: [Mark]) -> Diagnosis {
   claim total(result) == alignment.mistakes_in(marks)
 
@@ -34,38 +35,25 @@ pub fn diagnose(marks: [Mark]) -> Diagnosis {
   claim every confusion in result.confusions { is_in(marks, confusion) }
 
   // Every lost run is found, whole. The confusions and single skips are just those outside them.
-  claim result.sorts(stretches_in(marks), shows_mixed_loss(marks))
+  claim result.sorts(stretches_in(marks), marks)
 
   // One correct character may be luck, so it takes two in a row to part a guess from a lost run.
-  claim every confusion in result.confusions { is_clear_of_losses(marks, confusion) }
-
-  is_behind = has_mixed_run(marks)
-  spec var judged: [[Mark]] = []
-  var diagnosis = Diagnosis {}, stretch = List<Mark>(), at: Size = 0
-  for done, mark in marks {
-    invariant total(diagnosis) + alignment.mistakes_in(stretch)
-      == alignment.mistakes_in(marks[..done])
-    invariant stretches_before(marks, done) == judged + [stretch]
-      and diagnosis.sorts(judged, is_behind)
-
-    // The open stretch is the latest marks.
-    invariant stretch.size <= done and stretch == marks[done - stretch.size..done]
-
-    // It goes back to the last mark that ended a stretch.
-    invariant stretch.size == done or ends_stretch(marks, done - stretch.size - 1)
-
-    if is_between_stretches(marks, done) {
-      proof confusions_are_clear_of_losses(marks, stretch, done, is_behind)
-      spec judged = judged + [stretch]
-      at += diagnosis.add_stretch(stretch, at, is_behind) + 1
-      stretch.clear()
-    } else {
-      stretch.push(mark)
-    }
+  claim every confusion in result.confusions {
+    is_clear_of_losses(marks, :wrong(confusion.sent, confusion.typed))
   }
 
-  proof confusions_are_clear_of_losses(marks, stretch, marks.size, is_behind)
-  _ = diagnosis.add_stretch(stretch, at, is_behind)
+  judged = find_lost_runs(marks)
+  var diagnosis = Diagnosis {}, at: Size = 0
+  for done, stretch in judged {
+    invariant total(diagnosis) == alignment.mistakes_in(stretches.joined(judged[..done]))
+    invariant diagnosis.sorts(judged[..done].map(it => it.marks), marks)
+    invariant every confusion in diagnosis.confusions {
+      is_in(marks, confusion) and is_clear_of_losses(marks, :wrong(confusion.sent, confusion.typed))
+    }
+
+    at += diagnosis.add_stretch(stretch, at) + stretch.ending.size
+  }
+
   diagnosis
 }
 
@@ -80,104 +68,62 @@ pub fn outside_lost_runs(marks: [Mark]) -> List<Mark> {
       == times_missed(marks, character)
   }
 
-  outside = outside_runs(marks, is_behind: has_mixed_run(marks))
+  judged = find_lost_runs(marks)
+  outside = stretches.rejoin(judged)
+  proof rejoining_keeps_what_is_outside(judged, marks)
+  proof skips_of_one_character_are_never_lost(judged, marks)
   proof missed_is_skipped_or_confused(outside)
   outside
 }
 
-// Unless the learner `is_behind`, this keeps the runs that are all skips of one character.
-pub fn outside_runs(marks: [Mark], is_behind: Bool) -> List<Mark> {
-  claim result.filter_map(mark => as_confusion(mark))
-    == stretches_in(marks).flat_map(stretch => confused_in(stretch, is_behind))
-  claim result.filter_map(mark => as_skipped(mark))
-    == stretches_in(marks).flat_map(stretch => skipped_in(stretch, is_behind))
-  claim every mark in result { marks.has(mark) }
-  claim if not is_behind and any character: Char { mistakes_are_skips_of(marks, character) } {
-    result == marks
+// Returns the copy's stretches, with its lost runs flagged. If any loss is mixed, every loss is a
+// lost run. Otherwise each is just skips of one character, so the trouble is with that character,
+// and not with the pace.
+fn find_lost_runs(marks: [Mark]) -> List<Stretch> {
+  claim result.map(stretch => stretch.marks) == stretches_in(marks)
+  claim stretches.joined(result) == marks
+  claim every stretch in result {
+    stretch.is_part_of(marks) and stretch.is_lost_run == is_lost(stretch.marks, marks)
   }
 
-  spec var judged: [[Mark]] = []
-  var outside = List<Mark>(), start: Size = 0
-  for done, mark in marks {
-    invariant start <= done and stretches_before(marks, done) == judged + [marks[start..done]]
-    invariant outside.filter_map(each => as_confusion(each))
-      == judged.flat_map(stretch => confused_in(stretch, is_behind))
-    invariant outside.filter_map(each => as_skipped(each))
-      == judged.flat_map(stretch => skipped_in(stretch, is_behind))
-    invariant every character: Char {
-      if not is_behind and mistakes_are_skips_of(marks, character) { outside == marks[..start] }
-    }
-
-    if not is_between_stretches(marks, done) { continue }
-    if not fell_behind_in(marks[start..done], is_behind) { outside.extend(marks[start..done]) }
-    spec judged = judged + [marks[start..done]]
-    outside.push(mark)
-    start = done + 1
+  var judged = stretches.split(marks)
+  if judged.any(stretch => stretch.has_mixed_loss()) {
+    for edit stretch in judged { stretch.is_lost_run = stretch.has_loss() }
   }
 
-  if not fell_behind_in(marks[start..], is_behind) { outside.extend(marks[start..]) }
-  outside
-}
-
-// Whether the copy has a lost run that's more than skips of one character, which shows that the
-// learner is behind.
-fn has_mixed_run(marks: [Mark]) -> Bool {
-  claim result == shows_mixed_loss(marks)
-  claim if any character: Char { mistakes_are_skips_of(marks, character) } { not result }
-
-  spec var judged: [[Mark]] = []
-  var is_found = false, start: Size = 0
-  for done in 0..marks.size {
-    invariant start <= done and stretches_before(marks, done) == judged + [marks[start..done]]
-    invariant is_found == judged.any(stretch => is_lost(stretch, is_behind: false))
-
-    if not is_between_stretches(marks, done) { continue }
-    is_found = is_found or fell_behind_in(marks[start..done], is_behind: false)
-    spec judged = judged + [marks[start..done]]
-    start = done + 1
-  }
-
-  is_found or fell_behind_in(marks[start..], is_behind: false)
-}
-
-fn is_between_stretches(marks: [Mark], at: Size) -> Bool {
-  require at < marks.size
-
-  is_between_mistakes = 0 < at < marks.size - 1
-    and marks[at - 1] is not :correct(_)
-    and marks[at + 1] is not :correct(_)
-  marks[at] is :correct(_) and not is_between_mistakes
+  judged
 }
 
 // Whatever the learner typed in a lost run can't be matched to one of its characters with any
 // confidence, so none of that is a confusion. Returns how many sent characters the stretch covers.
-fn Diagnosis.add_stretch(edit self, stretch: [Mark], at: Size, is_behind: Bool) -> Size {
-  claim total(self) == total(old self) + alignment.mistakes_in(stretch)
+fn Diagnosis.add_stretch(edit self, stretch: Stretch, at: Size) -> Size {
+  claim total(self) == total(old self) + alignment.mistakes_in(stretch.marks)
   claim every confusion in @confusions {
-    (old @confusions).has(confusion) or is_in(stretch, confusion)
+    (old @confusions).has(confusion) or is_in(stretch.kept(), confusion)
   }
 
-  claim @confusions == old @confusions + confused_in(stretch, is_behind)
-  claim @skipped == old @skipped + skipped_in(stretch, is_behind)
+  claim @confusions == old @confusions + confused_in(stretch.kept())
+  claim @skipped == old @skipped + skipped_in(stretch.kept())
   claim @lost_runs.map(run => (run.characters, run.mistakes))
-    == (old @lost_runs).map(run => (run.characters, run.mistakes)) + lost_in(stretch, is_behind)
+    == (old @lost_runs).map(run => (run.characters, run.mistakes))
+      + if stretch.is_lost_run { [as_run(stretch.marks)] } else { [] }
 
-  sent = stretch.filter_map(mark => mark.sent())
-  mistakes = stretch.count(mark => mark.is_missed())
-  is_lost_run = fell_behind_in(stretch, is_behind)
+  (marks, is_lost_run) = (stretch.marks, stretch.is_lost_run)
+  sent = marks.filter_map(mark => mark.sent())
+  mistakes = marks.count(mark => mark.is_missed())
   if is_lost_run { @lost_runs.push(LostRun { at, characters: sent, mistakes }) }
-  for done, mark in stretch {
+  for done, mark in marks {
     invariant total(self)
       == total(old self)
-        + alignment.mistakes_in(stretch[..done])
-        + if is_lost_run { mistakes - stretch[..done].count(each => each.is_missed()) } else { 0 }
+        + alignment.mistakes_in(marks[..done])
+        + if is_lost_run { mistakes - marks[..done].count(each => each.is_missed()) } else { 0 }
 
     invariant @confusions
       == old @confusions
-        + if is_lost_run { [] } else { stretch[..done].filter_map(each => as_confusion(each)) }
+        + if is_lost_run { [] } else { marks[..done].filter_map(each => as_confusion(each)) }
     invariant @skipped
       == old @skipped
-        + if is_lost_run { [] } else { stretch[..done].filter_map(each => as_skipped(each)) }
+        + if is_lost_run { [] } else { marks[..done].filter_map(each => as_skipped(each)) }
 
     match mark {
       :correct(_) => {}
@@ -192,41 +138,8 @@ fn Diagnosis.add_stretch(edit self, stretch: [Mark], at: Size, is_behind: Bool) 
   sent.size
 }
 
-// A stretch is a lost run if the learner missed two sent characters in a row, and skipped
-// either of them. But if all that went wrong is that one character was skipped, the trouble is with
-// that character, and not with the pace, unless the rest of the copy shows that they're behind.
-fn fell_behind_in(stretch: [Mark], is_behind: Bool) -> Bool {
-  claim result == is_lost(stretch, is_behind)
-
-  if not is_behind and skips_just_one_character(stretch) { return false }
-  var previous: Size? = none
-  for at, mark in stretch {
-    invariant if previous is some(last) { last < at and stretch[last] is not :extra(_) }
-    invariant every i in 0..at {
-      stretch[i] is :extra(_) or (previous is some(last) and i <= last)
-    }
-
-    if mark is :extra(_) { continue }
-    if previous is some(last)
-        and stretch[last].is_missed()
-        and mark.is_missed()
-        and (stretch[last].is_skipped() or mark.is_skipped()) {
-      return true
-    }
-
-    previous = at
-  }
-
-  false
-}
-
-fn skips_just_one_character(stretch: [Mark]) -> Bool {
-  first = stretch.first_where(mark => mark.is_skipped()) else return false
-  stretch.all(mark => mark is :correct(_) or (mark.is_skipped() and mark.sent() == first.sent()))
-}
-
 spec fn is_in(marks: [Mark], confusion: Confusion) -> Bool {
-  marks.has(:wrong(confusion.sent, confusion.typed)) and confusion.typed != placeholder
+  marks.has(:wrong(confusion.sent, confusion.typed)) and confusion.typed != '*'
 }
 
 spec fn total(diagnosis: Diagnosis) -> Int {
@@ -234,41 +147,34 @@ spec fn total(diagnosis: Diagnosis) -> Int {
   diagnosis.confusions.size + lost + diagnosis.skipped.size + diagnosis.extra.size
 }
 
-// The marks between one that ends a stretch and the next. A stretch may be empty.
-spec fn stretches_in(marks: [Mark]) -> [[Mark]] { stretches_before(marks, marks.size) }
-
-spec fn stretches_before(marks: [Mark], end: Int) -> [[Mark]] {
-  decreases end
-  require 0 <= end <= marks.size
-  claim result.size >= 1
-
-  if end == 0 { return [[]] }
-  earlier = stretches_before(marks, end - 1)
-  if ends_stretch(marks, end - 1) { return earlier + [[]] }
-  earlier[..earlier.size - 1] + [earlier[earlier.size - 1] + [marks[end - 1]]]
+// Whether this stretch of a copy's marks is a lost run.
+spec fn is_lost(stretch: [Mark], marks: [Mark]) -> Bool {
+  shows_loss(stretch) and stretches_in(marks).any(other => shows_mixed_loss(other))
 }
 
-// It's correct, and it's beside another that is, or at an end of the line.
-spec fn ends_stretch(marks: [Mark], at: Int) -> Bool {
-  marks.get(at) is some(:correct(_))
-    and (marks.get(at - 1) is none | some(:correct(_))
-      or marks.get(at + 1) is none | some(:correct(_)))
+spec fn unless_lost(stretch: [Mark], marks: [Mark]) -> [Mark] {
+  if is_lost(stretch, marks) { [] } else { stretch }
 }
 
-spec fn Diagnosis.sorts(self, stretches: [[Mark]], is_behind: Bool) -> Bool {
+// It has just the lost runs, confusions and single skips of these stretches of the marks.
+spec fn Diagnosis.sorts(self, some_stretches: [[Mark]], marks: [Mark]) -> Bool {
   @lost_runs.map(run => (run.characters, run.mistakes))
-      == stretches.flat_map(stretch => lost_in(stretch, is_behind))
-    and @confusions == stretches.flat_map(stretch => confused_in(stretch, is_behind))
-    and @skipped == stretches.flat_map(stretch => skipped_in(stretch, is_behind))
+      == some_stretches.flat_map(stretch => if is_lost(stretch, marks) {
+        [as_run(stretch)]
+      } else {
+        []
+      })
+    and @confusions == some_stretches.flat_map(stretch => confused_in(unless_lost(stretch, marks)))
+    and @skipped == some_stretches.flat_map(stretch => skipped_in(unless_lost(stretch, marks)))
 }
 
 // All that may be held against a character: the mistakes outside lost runs.
 pub spec fn confusions_of(marks: [Mark]) -> [Confusion] {
-  stretches_in(marks).flat_map(stretch => confused_in(stretch, shows_mixed_loss(marks)))
+  stretches_in(marks).flat_map(stretch => confused_in(unless_lost(stretch, marks)))
 }
 
 pub spec fn single_skips_of(marks: [Mark]) -> [Char] {
-  stretches_in(marks).flat_map(stretch => skipped_in(stretch, shows_mixed_loss(marks)))
+  stretches_in(marks).flat_map(stretch => skipped_in(unless_lost(stretch, marks)))
 }
 
 pub spec fn times_missed(marks: [Mark], character: Char) -> Int {
@@ -276,91 +182,50 @@ pub spec fn times_missed(marks: [Mark], character: Char) -> Int {
     + confusions_of(marks).count(other => other.sent == character)
 }
 
-spec fn shows_mixed_loss(marks: [Mark]) -> Bool {
-  stretches_in(marks).any(stretch => is_lost(stretch, is_behind: false))
+// A lost run's characters, and how many mistakes it has.
+spec fn as_run(stretch: [Mark]) -> (List<Char>, Int) {
+  (
+    stretch.filter_map(mark => mark.sent()),
+    stretch.count(mark => mark is :dropped(_) | :wrong(_, _)),
+  )
 }
 
-spec fn is_lost(stretch: [Mark], is_behind: Bool) -> Bool {
-  any skip in 0..stretch.size {
-    (any other in 0..stretch.size { is_loss(stretch, skip, other) })
-      and as_skipped(stretch[skip]) is some(character)
-      and (is_behind or not mistakes_are_skips_of(stretch, character))
-  }
-}
+spec fn confused_in(marks: [Mark]) -> [Confusion] { marks.filter_map(mark => as_confusion(mark)) }
 
-// Each mistake is that this character was left out or typed as `*`.
-pub spec fn mistakes_are_skips_of(marks: [Mark], character: Char) -> Bool {
-  every mark in marks { mark is :correct(_) or as_skipped(mark) == character }
-}
-
-spec fn lost_in(stretch: [Mark], is_behind: Bool) -> [(List<Char>, Int)] {
-  if not is_lost(stretch, is_behind) { return [] }
-  [
-    (
-      stretch.filter_map(mark => mark.sent()),
-      stretch.count(mark => mark is :dropped(_) | :wrong(_, _)),
-    ),
-  ]
-}
-
-spec fn confused_in(stretch: [Mark], is_behind: Bool) -> [Confusion] {
-  if is_lost(stretch, is_behind) { [] } else { stretch.filter_map(mark => as_confusion(mark)) }
-}
-
-spec fn skipped_in(stretch: [Mark], is_behind: Bool) -> [Char] {
-  if is_lost(stretch, is_behind) { [] } else { stretch.filter_map(mark => as_skipped(mark)) }
-}
+spec fn skipped_in(marks: [Mark]) -> [Char] { marks.filter_map(mark => as_skipped(mark)) }
 
 spec fn as_confusion(mark: Mark) -> Confusion? {
   if mark is :wrong(sent, typed) and typed != '*' { Confusion { sent, typed } } else { none }
 }
 
-spec fn as_skipped(mark: Mark) -> Char? {
-  if mark is :dropped(sent) | :wrong(sent, '*') { sent } else { none }
-}
+proof fn rejoining_keeps_what_is_outside(judged: [Stretch], marks: [Mark]) {
+  require every stretch in judged {
+    stretch.is_part_of(marks) and stretch.is_lost_run == is_lost(stretch.marks, marks)
+  }
 
-spec fn is_clear_of_losses(marks: [Mark], confusion: Confusion) -> Bool {
-  any at in 0..marks.size {
-    as_confusion(marks[at]) == confusion and is_apart_from_losses(marks, at)
+  spec outside = judged.flat_map(stretch => stretch.kept() + stretch.ending)
+  spec plain = judged.map(stretch => stretch.marks)
+  claim confused_in(outside) == plain.flat_map(stretch => confused_in(unless_lost(stretch, marks)))
+  claim skipped_in(outside) == plain.flat_map(stretch => skipped_in(unless_lost(stretch, marks)))
+
+  if judged.last() is some(last) {
+    rejoining_keeps_what_is_outside(judged[..judged.size - 1], marks)
+    prove confused_in(last.ending) == [] and skipped_in(last.ending) == []
   }
 }
 
-spec fn is_apart_from_losses(marks: [Mark], at: Int) -> Bool {
-  every skip in 0..marks.size {
-    every other in 0..marks.size {
-      if is_loss(marks, skip, other) {
-        any i in 0..marks.size - 1 {
-          (at < i < skip or skip < i < at)
-            and marks[i] is :correct(_)
-            and marks[i + 1] is :correct(_)
-        }
-      }
+proof fn skips_of_one_character_are_never_lost(judged: [Stretch], marks: [Mark]) {
+  require judged.map(stretch => stretch.marks) == stretches_in(marks)
+  require every stretch in judged { stretch.is_part_of(marks) }
+  claim every character: Char {
+    if mistakes_are_skips_of(marks, character) {
+      every stretch in judged { not is_lost(stretch.marks, marks) }
     }
   }
-}
 
-// One sent character was skipped, and another was missed, with nothing correct between them.
-spec fn is_loss(marks: [Mark], skip: Int, other: Int) -> Bool {
-  0 <= skip < marks.size
-    and 0 <= other < marks.size
-    and skip != other
-    and as_skipped(marks[skip]) is not none
-    and marks[other] is :dropped(_) | :wrong(_, _)
-    and every i in 0..marks.size {
-      if skip < i < other or other < i < skip { marks[i] is not :correct(_) }
-    }
-}
-
-proof fn confusions_are_clear_of_losses(marks: [Mark], stretch: [Mark], end: Int, is_behind: Bool) {
-  require stretch.size <= end <= marks.size and stretch == marks[end - stretch.size..end]
-  require stretch.size == end or ends_stretch(marks, end - stretch.size - 1)
-  require end == marks.size or ends_stretch(marks, end)
-  claim every confusion in confused_in(stretch, is_behind) { is_clear_of_losses(marks, confusion) }
-
-  start = end - stretch.size
-  if not is_lost(stretch, is_behind) {
-    prove every at in 0..stretch.size {
-      if as_confusion(stretch[at]) is some(confusion) { is_apart_from_losses(marks, start + at) }
+  prove every character: Char {
+    if mistakes_are_skips_of(marks, character) {
+      every stretch in judged { not shows_mixed_loss(stretch.marks) }
     }
   }
 }

@@ -3,6 +3,7 @@ import server/store
 import ./alignment { Mark }
 import ./attempt { Attempt }
 import ./diagnosis
+import ./stretches
 
 const hearings_kept = 20
 const misses_when_shaky = 5
@@ -21,7 +22,10 @@ pub fn Hearings.new() -> Hearings { Hearings {} }
 pub fn Hearings.of_old_copies(copies: [Attempt]) -> Hearings {
   var hearings = Hearings {}
   for copied in copies {
-    hearings.add(diagnosis.outside_runs(copied.marks, is_behind: false))
+    // Skips of one character were never a lost run then, whatever else the copy had.
+    var judged = stretches.split(copied.marks)
+    for edit stretch in judged { stretch.is_lost_run = stretch.has_mixed_loss() }
+    hearings.add(stretches.rejoin(judged))
   }
 
   hearings
