@@ -1,5 +1,5 @@
 // Lines up a typed copy with the characters that were sent.
-import ./course { placeholder }
+import ./spelling { placeholder }
 
 pub type Mark = correct(Char) | wrong(sent: Char, typed: Char) | dropped(Char) | extra(Char)
 

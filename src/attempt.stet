@@ -4,7 +4,7 @@ import ./alignment { Mark }
 import ./diagnosis { Diagnosis }
 import ./exercise { Exercise }
 import ./morse { Pace }
-import ./course
+import ./spelling
 import ./stretches
 
 pub data Attempt { at: Moment, pace: Pace, exercise: Exercise, marks: List<Mark> }
@@ -15,7 +15,7 @@ pub fn mark(sent: Exercise, pace: Pace, typed: Str, now: Moment) -> Attempt {
 
   line = sent.characters()
   proof alignment.drops_add_nothing(line, as_typed(typed), 0, 0)
-  marks = alignment.align(line, course.characters_in(typed, line))
+  marks = alignment.align(line, spelling.characters_in(typed, line))
   Attempt { at: now, pace, exercise: sent, marks }
 }
 

@@ -5,6 +5,7 @@ import server/http { Created, Reply, Request, Response, SignedIn, Staff }
 import server/verbs { Verbs }
 import ./course { Course, Draft }
 import ./state { database }
+import ./spelling
 
 pub fn add_routes(edit router: http.Router<Text>) {
   router.read("GET /courses", list)
@@ -28,7 +29,7 @@ fn view(id: Str, shown: Course) -> CourseView {
     id,
     title: shown.title,
     alphabet: Map.of_pairs(shown.alphabet.map((character, code) => ("{character}", code))),
-    teaching_order: course.text_of(shown.teaching_order),
+    teaching_order: spelling.text_of(shown.teaching_order),
     character_wpm: shown.first_pace.character_wpm,
     effective_wpm: shown.first_pace.effective_wpm,
   }

@@ -1,6 +1,7 @@
 import ./diagnosis { Diagnosis }
 import ./morse
 import ./samples { FirstLetter, characters_of, koch_course, tally }
+import ./spelling
 
 fn five_letter_course() -> Course {
   alphabet: Map<Text, morse.Code> =
@@ -15,7 +16,7 @@ fn five_letter_course() -> Course {
 
 const words: List<Text> = ["KM", "MK", "KK", "MM", "KMK", "MRS", "SHH"]
 
-fn Enrolment.text(self) -> Text { course.text_of(@exercise.characters()) }
+fn Enrolment.text(self) -> Text { spelling.text_of(@exercise.characters()) }
 
 // Sends a copy of the open exercise, and returns the step that follows.
 fn Enrolment.answer(
@@ -159,7 +160,7 @@ type Letters = List<FirstLetter> where 2 <= it.size <= 5
 data Group { caught: Letters, lost: Letters }
 type Groups = List<Group> where it.size <= 6
 
-fn spelled(letters: [FirstLetter]) -> Text { course.text_of(characters_of(letters)) }
+fn spelled(letters: [FirstLetter]) -> Text { spelling.text_of(characters_of(letters)) }
 
 // One of the runs has both characters, so the copy can't be put down to trouble with either.
 test "whichever runs a beginner loses, each is found, and none counts against a character" (
@@ -172,7 +173,7 @@ test "whichever runs a beginner loses, each is found, and none counts against a 
   var enrolled = beginner()
   step = enrolled.answer_to(line, typed)
   expect enrolled.hearings.missed('K') == 0 and enrolled.hearings.missed('M') == 0
-  expect enrolled.last_diagnosis().lost_runs.map(run => course.text_of(run.characters))
+  expect enrolled.last_diagnosis().lost_runs.map(run => spelling.text_of(run.characters))
     == groups.map(group => spelled(group.lost))
   expect step == :widen_spacing
 }
@@ -298,7 +299,7 @@ test "whatever a learner types or chooses, the rules hold, and good copies then 
     }
 
     _ = enrolled.answer(typed, edit rng)
-    known = course.text_of(enrolled.level.characters)
+    known = spelling.text_of(enrolled.level.characters)
     expect "KMRSH".starts_with(known) and enrolled.text().bytes.all(letter => known.has(letter))
     expect enrolled.text().size >= 50
     expect known.size == before.characters.size or enrolled.level.pace == before.pace

@@ -1,4 +1,4 @@
-import ./course
+import ./spelling
 
 fn times(made: Exercise, character: Char) -> Int { made.characters().count(it => it == character) }
 
@@ -35,7 +35,7 @@ test "only words that can be spelled with the known characters are sent" (seed: 
   var rng = random.new(seed)
   vocabulary: List<Text> = ["ARM", "MARK", "PARK", "SUM", "ASK", "RUM", "QRM"]
   made = of_words(vocabulary, "KMRSUA".char_list(), edit rng) else panic("there are five words")
-  sent = Set.of(made.words.map(word => course.text_of(word)))
+  sent = Set.of(made.words.map(word => spelling.text_of(word)))
   expect sent == Set.of<Text>(["ARM", "MARK", "SUM", "ASK", "RUM"])
   expect 50 <= made.characters().size < 54
 }

@@ -12,6 +12,7 @@ import ./morse { Code, Pulse, Timing }
 import ./state { database, State }
 import ./views { AttemptView, MarkView, StepView }
 import ./alignment
+import ./spelling
 
 pub fn add_routes(edit router: http.Router<Text>) {
   router.write("POST /courses/:course_id/enrolment", enrol)
@@ -49,7 +50,7 @@ fn exercise_view(enrolled: Enrolment, taught: Course) -> ExerciseView {
   ExerciseView {
     id: enrolled.exercise_id,
     kind: enrolled.exercise.kind.label(),
-    characters: course.text_of(enrolled.level.characters),
+    characters: spelling.text_of(enrolled.level.characters),
     character_wpm: pace.character_wpm,
     effective_wpm: pace.effective_wpm,
     timing: pace.timing(),

@@ -9,7 +9,7 @@ import ./enrolment { Enrolment }
 import ./state { database, State }
 import ./views { AttemptView }
 import ./sticking_points
-import ./course
+import ./spelling
 
 pub fn add_routes(edit router: http.Router<Text>) {
   router.read("GET /courses/:course_id/progress", show_own)
@@ -56,12 +56,12 @@ fn standing(member: members.Member?, enrolled: Enrolment) -> Standing? {
   Standing {
     id,
     name,
-    characters: course.text_of(enrolled.level.characters),
+    characters: spelling.text_of(enrolled.level.characters),
     character_wpm: enrolled.level.pace.character_wpm,
     effective_wpm: enrolled.level.pace.effective_wpm,
     copies: enrolled.copy_count,
     last_copy_at: enrolled.recent.last()?.at,
-    shaky: course.text_of(enrolled.hearings.shaky(enrolled.level.characters)),
+    shaky: spelling.text_of(enrolled.hearings.shaky(enrolled.level.characters)),
     needs_help: enrolled.needs_help(),
     sticking_points: StickingPointsView {
       weak_characters: found.weak_characters.map(it => {

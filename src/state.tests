@@ -3,6 +3,7 @@
 
 import random
 import ./morse
+import ./spelling
 
 // Returns whether the rules let Ann make the edit, when she has this role. She and Bo are enrolled.
 fn is_allowed(role: Int, make_edit: fn(edit State)) -> Bool {
@@ -99,7 +100,7 @@ test "a removed member's results are deleted, and nobody else's are" {
 fn copy_perfectly(edit state: State, times: Int) {
   var rng = random.new(1), enrolled = Enrolment(three_letter_course(), "first", edit rng)
   for _ in 0..times {
-    typed = course.text_of(enrolled.exercise.characters())
+    typed = spelling.text_of(enrolled.exercise.characters())
     _ = enrolled.submit(typed, three_letter_course(), () => [], "next", Moment.epoch(), edit rng)
   }
 

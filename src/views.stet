@@ -3,7 +3,7 @@ import json { Json }
 import ./alignment { Mark }
 import ./attempt { Attempt }
 import ./coach { Step }
-import ./course { text_of }
+import ./spelling { text_of }
 import ./diagnosis
 
 // A dropped character has no `typed`, and an extra one has no `sent`.
@@ -14,7 +14,7 @@ pub fn of_mark(mark: Mark) -> MarkView {
 
   name: Text = match mark {
     :correct(_) => "correct"
-    :wrong(_, typed) => if typed == course.placeholder { "dropped" } else { "wrong" }
+    :wrong(_, typed) => if typed == spelling.placeholder { "dropped" } else { "wrong" }
     :dropped(_) => "dropped"
     :extra(_) => "extra"
   }
