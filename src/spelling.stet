@@ -9,41 +9,71 @@ pub const placeholder: Char = '*'
 // An accent joins the letter before it, unless it's `known` as a character of its own. Then it's
 // kept apart, even if the keyboard has joined the two.
 pub fn characters_in(text: Str, known: [Char]) -> List<Char> {
+  // Text that's all in known characters has nothing to take apart or join. That's most copies, so
+  // this saves time, and it lets their marking be proved without Unicode's rules for accents.
   plain = without_case_or_spaces(text)
   if plain.all(c => known.has(c)) { return plain }
 
-  // NFC joins nothing across a space.
-  var spaced = ""
+  // Taking apart comes first, since it finds the known characters, which mustn't be joined. Spaces
+  // go last, since one keeps an accent from the letter before it. So does case, since some accents
+  // only join a small letter.
+  without_case_or_spaces(join_accents(take_apart(text, known)))
+}
+
+data Part { character: Char, is_known: Bool }
+
+// Splits each character that isn't known into its letter and accents. Whatever is known, whole or
+// as a part, is given as it is in `known`.
+fn take_apart(text: Str, known: [Char]) -> List<Part> {
+  var parts = List<Part>()
+  parts.reserve(text.size)
   for c in text.chars {
     if known_form(c, known) is some(whole) {
-      spaced.add(" {whole}")
+      parts.push(Part { character: whole, is_known: true })
       continue
     }
 
     for part in unicode.nfd("{c}").chars {
-      apart = known_form(part, known) else known_spacing_mark(part, known)
-      spaced.add(if apart is some(form) { " {form}" } else { "{part}" })
+      form = known_part(part, known)
+      parts.push(Part { character: form else part, is_known: form is not none })
     }
   }
 
-  without_case_or_spaces(unicode.nfc(spaced))
+  parts
+}
+
+// Joins each accent to the letter before it. A known character starts afresh, so it's never joined
+// to what comes before.
+fn join_accents(parts: [Part]) -> Text {
+  var joined = "", piece = ""
+  for part in parts {
+    if part.is_known {
+      joined.add(unicode.nfc(piece))
+      piece.clear()
+    }
+
+    piece.push_char(part.character)
+  }
+
+  joined + unicode.nfc(piece)
 }
 
 // Returns the known character that's `c` in some case. Upper case alone doesn't match ß with ẞ.
 fn known_form(c: Char, known: [Char]) -> Char? {
-  (upper, folded) = (unicode.upper_char(c), unicode.fold_char(c))
-  if known.has(upper) { upper } else { known.first_where(it => unicode.fold_char(it) == folded) }
+  upper = unicode.upper_char(c)
+  if known.has(upper) { return upper }
+  folded = unicode.fold_char(c)
+  known.first_where(it => unicode.fold_char(it) == folded)
 }
 
-// A joined kana has a combining mark, but an alphabet may have that mark as it's written by itself.
-fn known_spacing_mark(combining: Char, known: [Char]) -> Char? {
-  mark = match combining {
-    '\u{3099}' => '゛'
-    '\u{309a}' => '゜'
-    else => return none
+// Returns the known character that a part stands for. A joined kana's voicing mark comes apart as a
+// combining one, but an alphabet may have that mark as it's written by itself.
+fn known_part(part: Char, known: [Char]) -> Char? {
+  known_form(part, known) else match part {
+    '\u{3099}' if known.has('゛') => '゛'
+    '\u{309a}' if known.has('゜') => '゜'
+    else => none
   }
-
-  if known.has(mark) { mark } else { none }
 }
 
 fn without_case_or_spaces(text: Str) -> List<Char> {
