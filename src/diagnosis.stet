@@ -51,7 +51,8 @@ pub fn diagnose(marks: [Mark]) -> Diagnosis {
       is_in(marks, confusion) and is_clear_of_losses(marks, :wrong(confusion.sent, confusion.typed))
     }
 
-    at += diagnosis.add_stretch(stretch, at) + stretch.ending.size
+    at += stretch.lead_in.size
+    at += diagnosis.add_stretch(stretch, at)
   }
 
   diagnosis
@@ -156,14 +157,14 @@ spec fn unless_lost(stretch: [Mark], marks: [Mark]) -> [Mark] {
   if is_lost(stretch, marks) { [] } else { stretch }
 }
 
+spec fn lost_in(stretch: [Mark], marks: [Mark]) -> [(List<Char>, Int)] {
+  if is_lost(stretch, marks) { [as_run(stretch)] } else { [] }
+}
+
 // It has just the lost runs, confusions and single skips of these stretches of the marks.
 spec fn Diagnosis.sorts(self, some_stretches: [[Mark]], marks: [Mark]) -> Bool {
   @lost_runs.map(run => (run.characters, run.mistakes))
-      == some_stretches.flat_map(stretch => if is_lost(stretch, marks) {
-        [as_run(stretch)]
-      } else {
-        []
-      })
+      == some_stretches.flat_map(stretch => lost_in(stretch, marks))
     and @confusions == some_stretches.flat_map(stretch => confused_in(unless_lost(stretch, marks)))
     and @skipped == some_stretches.flat_map(stretch => skipped_in(unless_lost(stretch, marks)))
 }
@@ -203,14 +204,14 @@ proof fn rejoining_keeps_what_is_outside(judged: [Stretch], marks: [Mark]) {
     stretch.is_part_of(marks) and stretch.is_lost_run == is_lost(stretch.marks, marks)
   }
 
-  spec outside = judged.flat_map(stretch => stretch.kept() + stretch.ending)
+  spec outside = judged.flat_map(stretch => stretch.lead_in + stretch.kept())
   spec plain = judged.map(stretch => stretch.marks)
   claim confused_in(outside) == plain.flat_map(stretch => confused_in(unless_lost(stretch, marks)))
   claim skipped_in(outside) == plain.flat_map(stretch => skipped_in(unless_lost(stretch, marks)))
 
   if judged.last() is some(last) {
     rejoining_keeps_what_is_outside(judged[..judged.size - 1], marks)
-    prove confused_in(last.ending) == [] and skipped_in(last.ending) == []
+    prove confused_in(last.lead_in) == [] and skipped_in(last.lead_in) == []
   }
 }
 

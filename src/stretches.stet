@@ -1,32 +1,36 @@
 // Splits a copy's marks into stretches of mistakes, each of which is judged as a whole.
 import ./alignment { Mark }
 
-// `ending` has the correct mark that parts it from the next stretch, and is empty in the last one.
-pub data Stretch { marks: [Mark], ending: [Mark], is_lost_run: Bool = false }
+// `lead_in` has the correct marks that part it from the stretch before, or from the line's start.
+pub data Stretch { lead_in: [Mark], marks: [Mark], is_lost_run: Bool = false }
 
 // A stretch goes on until two characters in a row are correct, since the alignment can often find a
-// match for one guess. Between two such characters, it's empty. None is a lost run yet.
+// match for one guess. The last one is empty if the line ends well. None is a lost run yet.
 pub fn split(marks: [Mark]) -> List<Stretch> {
   claim result.map(stretch => stretch.marks) == stretches_in(marks)
   claim joined(result) == marks
   claim every stretch in result { stretch.is_part_of(marks) and not stretch.is_lost_run }
 
-  var stretches = List<Stretch>(), start: Size = 0
-  stretches.reserve(marks.size + 1)
+  var stretches = List<Stretch>(), previous_end: Size = 0, start: Size = 0
   for end in 0..marks.size {
-    invariant start <= end and joined(stretches) == marks[..start]
+    invariant previous_end <= start <= end and joined(stretches) == marks[..previous_end]
     invariant stretches_before(marks, end) == stretches.map(it => it.marks) + [marks[start..end]]
     invariant start == 0 or ends_stretch(marks, start - 1)
+    invariant every at in previous_end..start { marks[at] is :correct(_) }
     invariant every stretch in stretches { stretch.is_part_of(marks) and not stretch.is_lost_run }
 
     if not is_between_stretches(marks, end) { continue }
-    proof wrong_marks_are_clear_of_losses(marks, start, end)
-    stretches.push(Stretch { marks: marks[start..end], ending: marks[end..end + 1] })
+    if start < end {
+      proof wrong_marks_are_clear_of_losses(marks, start, end)
+      stretches.push(Stretch { lead_in: marks[previous_end..start], marks: marks[start..end] })
+      previous_end = end
+    }
+
     start = end + 1
   }
 
   proof wrong_marks_are_clear_of_losses(marks, start, marks.size)
-  stretches.push(Stretch { marks: marks[start..], ending: marks[marks.size..] })
+  stretches.push(Stretch { lead_in: marks[previous_end..start], marks: marks[start..] })
   stretches
 }
 
@@ -69,22 +73,23 @@ pub fn Stretch.has_mixed_loss(self) -> Bool {
   claim result == shows_mixed_loss(@marks)
 
   first = @marks.first_where(mark => mark.is_skipped()) else return false
-  @has_loss()
-    and not @marks.all(
-      mark => mark is :correct(_) or (mark.is_skipped() and mark.sent() == first.sent())
-    )
+  is_one_character = @marks.all(mark => {
+    mark is :correct(_) or (mark.is_skipped() and mark.sent() == first.sent())
+  })
+
+  not is_one_character and @has_loss()
 }
 
 // Puts the marks together again, without the stretches that are lost runs.
 pub fn rejoin(stretches: [Stretch]) -> List<Mark> {
-  claim result == stretches.flat_map(stretch => stretch.kept() + stretch.ending)
+  claim result == stretches.flat_map(stretch => stretch.lead_in + stretch.kept())
 
   var marks = List<Mark>()
   for done, stretch in stretches {
-    invariant marks == stretches[..done].flat_map(it => it.kept() + it.ending)
+    invariant marks == stretches[..done].flat_map(it => it.lead_in + it.kept())
 
+    marks.extend(stretch.lead_in)
     if not stretch.is_lost_run { marks.extend(stretch.marks) }
-    marks.extend(stretch.ending)
   }
 
   marks
@@ -95,19 +100,19 @@ pub spec fn Stretch.kept(self) -> [Mark] {
 }
 
 pub spec fn joined(stretches: [Stretch]) -> [Mark] {
-  stretches.flat_map(stretch => stretch.marks + stretch.ending)
+  stretches.flat_map(stretch => stretch.lead_in + stretch.marks)
 }
 
 // Its marks are the copy's. Unless it has a loss, its wrong characters are well away from any.
 pub spec fn Stretch.is_part_of(self, marks: [Mark]) -> Bool {
   (every mark in @marks { marks.has(mark) })
-    and (every mark in @ending { marks.has(mark) and mark is :correct(_) })
+    and (every mark in @lead_in { marks.has(mark) and mark is :correct(_) })
     and (shows_loss(@marks) or every mark in @marks {
       if mark is :wrong(_, _) { is_clear_of_losses(marks, mark) }
     })
 }
 
-// The marks between one that ends a stretch and the next. A stretch may be empty.
+// The marks between one that ends a stretch and the next. Only the last may be empty.
 pub spec fn stretches_in(marks: [Mark]) -> [[Mark]] { stretches_before(marks, marks.size) }
 
 spec fn stretches_before(marks: [Mark], end: Int) -> [[Mark]] {
@@ -117,8 +122,12 @@ spec fn stretches_before(marks: [Mark], end: Int) -> [[Mark]] {
 
   if end == 0 { return [[]] }
   earlier = stretches_before(marks, end - 1)
-  if ends_stretch(marks, end - 1) { return earlier + [[]] }
-  earlier[..earlier.size - 1] + [earlier[earlier.size - 1] + [marks[end - 1]]]
+  open = earlier[earlier.size - 1]
+  if ends_stretch(marks, end - 1) {
+    return if open.size == 0 { earlier } else { earlier + [[]] }
+  }
+
+  earlier[..earlier.size - 1] + [open + [marks[end - 1]]]
 }
 
 // It's correct, and it's beside another that is, or at an end of the line.
