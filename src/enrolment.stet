@@ -8,11 +8,11 @@ import ./course { Course }
 import ./exercise { Exercise }
 import ./hearings { Hearings }
 import ./morse { slowest_wpm }
-import ./sticking_points
+import ./lesson
+
+part enrolment/help, enrolment/upgrades
 
 const copies_kept = 20
-const reteachings_before_help = 3
-const failures_before_help = 10
 
 // There's always exactly one open exercise.
 pub type Enrolment {
@@ -29,68 +29,6 @@ pub type Enrolment {
 
 pub Enrolment is Equal
 
-pub Enrolment is store.Row {
-  version = 3
-  fn upgrade(take old: EnrolmentV2) -> Enrolment {
-    has_new_character = old.has_new_character()
-    EnrolmentV2 { level, exercise_id, exercise: open, recent, copy_count, hearings: heard } =
-      take old
-    Enrolment {
-      level,
-      exercise_id,
-      exercise: open,
-      recent,
-      copy_count,
-      hearings: heard,
-      has_new_character,
-    }
-  }
-}
-
-// An enrolment as it was saved before it said whether its open exercise brings a character.
-type EnrolmentV2 {
-  level: Level,
-  exercise_id: Text,
-  exercise: Exercise,
-  recent: List<Attempt> = [],
-  copy_count: Int = 0,
-  hearings: Hearings,
-}
-  // allow(slow-guard): It's as short as an Enrolment's.
-  claim @exercise.uses_only(@level.characters)
-
-pub EnrolmentV2 is store.Row {
-  version = 2
-  fn upgrade(take old: EnrolmentV1) -> EnrolmentV2 {
-    hearings = Hearings.of_old_copies(old.recent)
-    EnrolmentV1 { level, exercise_id, exercise: open, recent, copy_count } = take old
-    EnrolmentV2 { level, exercise_id, exercise: open, recent, copy_count, hearings }
-  }
-}
-
-// Ordinary groups always have the newest character in their focus. So if it isn't new, it's only
-// missing from the kept copies after a long series of drills, relearnings or tighter words.
-fn EnrolmentV2.has_new_character(self) -> Bool {
-  latest = @recent.last() else return false
-  newest = @level.characters[@level.characters.size - 1]
-  not @recent.any(copied => copied.exercise.focus.has(newest))
-    and latest.exercise.kind is not :random(:drill | :relearn)
-    and not @level.is_tightened_since_new_character
-}
-
-// An enrolment as it was saved before hearings were remembered.
-type EnrolmentV1 {
-  level: Level,
-  exercise_id: Text,
-  exercise: Exercise,
-  recent: List<Attempt> = [],
-  copy_count: Int = 0,
-}
-  // allow(slow-guard): It's as short as an Enrolment's.
-  claim @exercise.uses_only(@level.characters)
-
-pub EnrolmentV1 is store.Row
-
 pub fn Enrolment.new(taught: Course, exercise_id: Str, edit rng: Rng) -> Enrolment {
   // A learner is introduced to a character by hearing it alone, as part of an exercise's focus.
   claim result.level.characters == taught.teaching_order[..2]
@@ -99,20 +37,6 @@ pub fn Enrolment.new(taught: Course, exercise_id: Str, edit rng: Rng) -> Enrolme
   level = coach.first_level(taught)
   first = exercise.of_groups(:groups, level.characters, level.characters, edit rng)
   Enrolment { level, exercise_id, exercise: first, hearings: Hearings() }
-}
-
-pub fn Enrolment.needs_help(self) -> Bool { @keeps_failing() or @is_stuck_on_a_character() }
-
-fn Enrolment.keeps_failing(self) -> Bool {
-  @recent.size >= failures_before_help
-    and @recent.last_items(failures_before_help).all(copied => not copied.is_passed())
-}
-
-// Whether some character is still shaky, though the coach keeps teaching it again.
-fn Enrolment.is_stuck_on_a_character(self) -> Bool {
-  @hearings.shaky(@level.characters).any(shaky => {
-    @recent.count(copied => copied.exercise.reteaches(shaky)) >= reteachings_before_help
-  })
 }
 
 pub data Outcome { attempt: Attempt, step: Step }
@@ -168,7 +92,8 @@ pub fn Enrolment.submit(
 
   step = coach.next_step(@level, taught.teaching_order, @recent, @hearings)
   @level.apply(step)
-  @exercise = next_exercise(step, @level.characters, @recent, @hearings, vocabulary, edit rng)
+  @exercise =
+    lesson.next_exercise(step, @level.characters, @recent, @hearings, vocabulary, edit rng)
   @exercise_id = next_id
   @has_new_character = step is :add_character(_)
   Outcome { attempt: copied, step }
@@ -313,53 +238,4 @@ proof fn choices_keep_to_the_last_copy(between: [Enrolment], count: Int) {
   }
 
   if count > 0 { choices_keep_to_the_last_copy(between, count - 1) }
-}
-
-fn next_exercise(
-  step: Step,
-  known: [Char],
-  recent: [Attempt],
-  heard: Hearings,
-  vocabulary: pure fn() -> List<Text>,
-  edit rng: Rng,
-) -> Exercise {
-  require not known.is_empty() and not recent.is_empty()
-  proved require if step is :drill(pair) { known.has(pair.first) and known.has(pair.second) }
-  proved require if step is :relearn(shaky) { known.has(shaky) }
-  claim result.uses_only(known)
-  claim if step is :add_character(_) { result.focus == [known[known.size - 1]] }
-
-  if step is :drill(pair) {
-    return exercise.of_groups(:drill, known, pair.characters(), edit rng)
-  }
-
-  if step is :relearn(shaky) {
-    return exercise.of_groups(:relearn, known, [shaky], edit rng)
-  }
-
-  latest = recent[recent.size - 1]
-
-  // Tighter spacing is tried on real words, and a finished course alternates them with groups.
-  wants_words = step is :tighten_spacing or (step is :review and latest.exercise.kind is not :words)
-  if wants_words and exercise.of_words(vocabulary(), known, edit rng) is some(made) { return made }
-
-  // Short groups give someone who fell behind more pauses to catch up in.
-  fell_behind = latest.fell_behind(heard.shakiest(known))
-  style: exercise.Style = if fell_behind { :short_groups } else { :groups }
-  focus = if step is :add_character(_) {
-    copy known.last_items(1)
-  } else {
-    in_need_of_practice(known, recent)
-  }
-
-  exercise.of_groups(style, known, focus, edit rng)
-}
-
-// The newest character, and the two weakest.
-fn in_need_of_practice(known: [Char], recent: [Attempt]) -> List<Char> {
-  require not known.is_empty()
-  claim every character in result { known.has(character) }
-
-  weakest = sticking_points.find(recent).weak_characters.first_items(2).map(it => it.character)
-  known.filter(character => character == known[known.size - 1] or weakest.has(character))
 }

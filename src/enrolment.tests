@@ -73,43 +73,6 @@ test "at the slowest speed, falling behind brings short groups even if a charact
   expect enrolled.exercise.kind == :random(:short_groups)
 }
 
-test "drills count toward needing help, until their copies are no longer kept" {
-  var rng = random.new(1), enrolled = graduate(edit rng)
-  _ = enrolled.answer("", edit rng)
-  for copies in 1..=4 {
-    expect enrolled.answer(enrolled.text().replace("H", "S"), edit rng) is :drill(_)
-    expect enrolled.needs_help() == (copies == 4)
-  }
-
-  // The first of these is of a fourth drill, and the rest are of short groups. So many failures are
-  // a reason for help by themselves.
-  for copies in 1..=19 {
-    _ = enrolled.answer("", edit rng)
-    expect enrolled.hearings.is_shaky('H') and enrolled.needs_help()
-    expect enrolled.is_stuck_on_a_character() == (copies < 19)
-  }
-}
-
-test "relearning one character is no reason for help with another" {
-  var rng = random.new(1), enrolled = Enrolment(five_letter_course(), "first", edit rng)
-  for _ in 0..3 {
-    _ = enrolled.answer(enrolled.text().replace("K", ""), edit rng)
-  }
-
-  expect enrolled.answer(enrolled.text().replace("M", ""), edit rng) == :relearn('M')
-  expect not enrolled.needs_help()
-}
-
-test "one pass starts the count of failures again" {
-  var rng = random.new(1), enrolled = Enrolment(five_letter_course(), "first", edit rng)
-  for _ in 0..9 { _ = enrolled.answer("", edit rng) }
-  _ = enrolled.answer(enrolled.text(), edit rng)
-  for copies in 1..=21 {
-    _ = enrolled.answer(enrolled.text()[..10], edit rng)
-    expect enrolled.needs_help() == (copies >= 10)
-  }
-}
-
 test "a finished course alternates words with groups, and keeps the last twenty copies" {
   var rng = random.new(1), enrolled = graduate(edit rng)
   for _ in 0..15 {
@@ -229,26 +192,6 @@ fn Enrolment.is_upgraded_as_it_is(self) -> Bool {
   }
 
   Enrolment.upgrade(saved) == self
-}
-
-test "an upgrade doesn't take the newest character for new because it has long been out of focus" {
-  var rng = random.new(1), enrolled = Enrolment(five_letter_course(), "first", edit rng)
-  for _ in 0..2 { _ = enrolled.answer(enrolled.text(), edit rng) }
-  expect enrolled.has_new_character and enrolled.is_upgraded_as_it_is()
-  typed_for_k = each("*", "M")
-  for _ in 0..22 {
-    _ = enrolled.answer(enrolled.text().replace("K", typed_for_k), edit rng)
-  }
-
-  expect not enrolled.has_new_character and enrolled.is_upgraded_as_it_is()
-
-  enrolled = graduate(edit rng)
-  for _ in 0..22 {
-    enrolled.choose_spacing(3)
-    expect enrolled.answer(enrolled.text(), edit rng) == :tighten_spacing
-  }
-
-  expect not enrolled.has_new_character and enrolled.is_upgraded_as_it_is()
 }
 
 type Habit =
