@@ -1,4 +1,4 @@
-// One learner's place in one course.
+// One learner's place in one course, which changes when they send a copy or choose their spacing.
 import error
 import random { Rng }
 import server/store
@@ -10,7 +10,7 @@ import ./hearings { Hearings }
 import ./morse { slowest_wpm }
 import ./lesson
 
-part enrolment/help, enrolment/upgrades
+part enrolment/help, enrolment/rules, enrolment/upgrades
 
 const copies_kept = 20
 
@@ -52,20 +52,12 @@ pub fn Enrolment.submit(
   now: Moment,
   edit rng: Rng,
 ) -> Outcome {
-  claim not (@level.is_faster_than(old @level)
-    and @level.characters.size > (old @level).characters.size)
-
   claim @is_one_copy_after(old self)
     and @recent.last() == result.attempt
     and @exercise_id == next_id
 
   // It's the open exercise that the text is marked against.
   claim result.attempt.exercise == old @exercise and result.attempt.is_marking_of(typed)
-
-  // Only a copy that passed earns more speed or more characters.
-  claim if @level.is_faster_than(old @level) or @level.characters != (old @level).characters {
-    result.attempt.is_passed()
-  }
 
   claim if @hearings.has_shaky((old @level).characters) {
     result.step is not :add_character(_) | :tighten_spacing | :review
@@ -97,33 +89,6 @@ pub fn Enrolment.submit(
   @exercise_id = next_id
   @has_new_character = step is :add_character(_)
   Outcome { attempt: copied, step }
-}
-
-// All that one step may do. This doesn't use the coach's own comparisons, or it would share their
-// mistakes.
-pub spec fn Enrolment.is_one_copy_after(self, earlier: Enrolment) -> Bool {
-  latest = @recent.last() else return false
-  kept = @recent[..@recent.size - 1]
-  (was, now) = (earlier.level, @level)
-  has_same_characters = now.characters == was.characters
-  @copy_count == earlier.copy_count + 1
-    and latest.exercise == earlier.exercise
-    and latest.pace == was.pace
-    and kept == (if earlier.recent.size < 20 { earlier.recent } else { earlier.recent[1..] })
-    and now.pace.character_wpm == was.pace.character_wpm
-    and @has_new_character == not has_same_characters
-    and (has_same_characters
-      or (now.pace == was.pace
-        and @exercise.focus.size == 1
-        and now.characters == was.characters + @exercise.focus))
-    and (now.pace.effective_wpm >= was.pace.effective_wpm
-      or not latest.mistakes_are_skips_of_one_character())
-    and @hearings.follows(earlier.hearings, latest.marks)
-    and (latest.is_passed()
-      or not latest.marks.any(mark => mark is :extra(_))
-      or @hearings.keeps_shaky_misses_of(earlier.hearings))
-    and ((latest.is_passed() and not @hearings.has_shaky(was.characters))
-      or (has_same_characters and now.pace.effective_wpm <= was.pace.effective_wpm))
 }
 
 // Sets the effective speed to one that the learner asks for, or fails with the reason why not.
@@ -163,79 +128,4 @@ pub fn Enrolment.choose_spacing(edit self, effective_wpm: Int) {
   }
 
   @level.pace.effective_wpm = effective_wpm
-}
-
-pub spec fn Enrolment.may_choose(self, effective_wpm: Int) -> Bool {
-  3 <= effective_wpm <= @level.pace.character_wpm
-    and (effective_wpm <= @level.pace.effective_wpm or @may_rise_to(effective_wpm))
-}
-
-spec fn Enrolment.may_rise_to(self, effective_wpm: Int) -> Bool {
-  not @hearings.has_shaky(@level.characters)
-    and if @has_new_character and @recent.last() is some(latest) {
-      effective_wpm <= latest.pace.effective_wpm
-    }
-}
-
-// All that a choice of spacing may do.
-pub spec fn Enrolment.is_respacing_of(self, earlier: Enrolment) -> Bool {
-  // A new field won't compile until it's listed here.
-  Enrolment {
-    level: was,
-    exercise_id,
-    exercise: open,
-    recent,
-    copy_count,
-    hearings: heard,
-    has_new_character,
-  } = earlier
-
-  @exercise_id == exercise_id
-    and @exercise == open
-    and @recent == recent
-    and @copy_count == copy_count
-    and @hearings == heard
-    and @has_new_character == has_new_character
-    and @level.characters == was.characters
-    and @level.is_tightened_since_new_character == was.is_tightened_since_new_character
-    and @level.pace.character_wpm == was.pace.character_wpm
-    and (@level.pace.effective_wpm <= was.pace.effective_wpm
-      or earlier.may_rise_to(@level.pace.effective_wpm))
-}
-
-// Rule 3, from one copy to the next. `between` has the enrolment as the first copy left it, and
-// then as each choice did. `State.rules` proves that no route changes an enrolment in any other
-// way.
-pub proof fn no_copy_has_more_characters_and_more_speed(
-  before: Enrolment,
-  between: [Enrolment],
-  after: Enrolment,
-) {
-  require between.size >= 1 and between[0].is_one_copy_after(before)
-  require every i in 1..between.size { between[i].is_respacing_of(between[i - 1]) }
-  require after.is_one_copy_after(between[between.size - 1])
-  claim between[0].recent.last() is some(first)
-    and after.recent.last() is some(second)
-    and (between[between.size - 1].level.characters == before.level.characters
-      or (second.pace.effective_wpm <= first.pace.effective_wpm
-        and second.pace.character_wpm == first.pace.character_wpm))
-
-  choices_keep_to_the_last_copy(between, between.size - 1)
-}
-
-proof fn choices_keep_to_the_last_copy(between: [Enrolment], count: Int) {
-  decreases count
-  require 0 <= count < between.size
-  require every i in 1..between.size { between[i].is_respacing_of(between[i - 1]) }
-
-  spec (was, now) = (between[0], between[count])
-  claim now.level.characters == was.level.characters
-    and now.level.pace.character_wpm == was.level.pace.character_wpm
-    and now.recent == was.recent
-    and now.has_new_character == was.has_new_character
-  claim if was.has_new_character and was.recent.last()?.pace == was.level.pace {
-    now.level.pace.effective_wpm <= was.level.pace.effective_wpm
-  }
-
-  if count > 0 { choices_keep_to_the_last_copy(between, count - 1) }
 }
