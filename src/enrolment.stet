@@ -8,9 +8,9 @@ import ./course { Course }
 import ./exercise { Exercise }
 import ./hearings { Hearings }
 import ./morse { slowest_wpm }
-import ./lesson
+import ./sticking_points
 
-part enrolment/help, enrolment/rules, enrolment/upgrades
+part enrolment/help, enrolment/next_exercise, enrolment/rules, enrolment/upgrades
 
 const copies_kept = 20
 
@@ -84,8 +84,7 @@ pub fn Enrolment.submit(
 
   step = coach.next_step(@level, taught.teaching_order, @recent, @hearings)
   @level.apply(step)
-  @exercise =
-    lesson.next_exercise(step, @level.characters, @recent, @hearings, vocabulary, edit rng)
+  @exercise = next_exercise(step, @level.characters, @recent, @hearings, vocabulary, edit rng)
   @exercise_id = next_id
   @has_new_character = step is :add_character(_)
   Outcome { attempt: copied, step }

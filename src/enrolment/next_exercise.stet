@@ -1,12 +1,7 @@
 // Plans the exercise that suits the coach's step.
-import random { Rng }
-import ./attempt { Attempt }
-import ./coach { Step }
-import ./exercise { Exercise }
-import ./hearings { Hearings }
-import ./sticking_points
+part of enrolment
 
-pub fn next_exercise(
+fn next_exercise(
   step: Step,
   known: [Char],
   recent: [Attempt],
