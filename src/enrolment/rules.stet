@@ -56,12 +56,12 @@ spec fn Enrolment.clears_nothing_by_chance(self, earlier: Enrolment, latest: Att
     or @hearings.keeps_shaky_misses_of(earlier.hearings)
 }
 
-// Rules 8 and 9. Misses fall only by correct copying, and rise only by mistakes outside lost runs.
+// Rules 5 and 8. Misses rise only by mistakes outside lost runs, and fall only by correct copying.
 spec fn Enrolment.counts_hearings_fairly(self, earlier: Enrolment, latest: Attempt) -> Bool {
   @hearings.follows(earlier.hearings, latest.marks)
 }
 
-// Rule 10.
+// Rule 9. Skips of one character never lower the speed.
 spec fn Enrolment.is_not_slowed_for_one_character(
   self,
   earlier: Enrolment,
@@ -89,7 +89,7 @@ spec fn Enrolment.may_rise_to(self, effective_wpm: Int) -> Bool {
     }
 }
 
-// Rule 11. All that a choice of spacing may do.
+// Rule 10. All that a choice of spacing may do.
 pub spec fn Enrolment.is_respacing_of(self, earlier: Enrolment) -> Bool {
   // A new field won't compile until it's listed here.
   Enrolment {
