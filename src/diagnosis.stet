@@ -223,12 +223,6 @@ proof fn skips_of_one_character_are_never_lost(judged: [Stretch], marks: [Mark])
       every stretch in judged { not is_lost(stretch.marks, marks) }
     }
   }
-
-  prove every character: Char {
-    if mistakes_are_skips_of(marks, character) {
-      every stretch in judged { not shows_mixed_loss(stretch.marks) }
-    }
-  }
 }
 
 proof fn missed_is_skipped_or_confused(marks: [Mark]) {

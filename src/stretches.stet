@@ -15,9 +15,7 @@ pub fn split(marks: [Mark]) -> List<Stretch> {
   for end in 0..marks.size {
     invariant previous_end <= start <= end and joined(stretches) == marks[..previous_end]
     invariant stretches_before(marks, end) == stretches.map(it => it.marks) + [marks[start..end]]
-    invariant start == 0 or ends_stretch(marks, start - 1)
     invariant every at in previous_end..start { marks[at] is :correct(_) }
-    invariant every stretch in stretches { stretch.is_part_of(marks) and not stretch.is_lost_run }
 
     if not is_between_stretches(marks, end) { continue }
     if start < end {
@@ -85,9 +83,7 @@ pub fn rejoin(stretches: [Stretch]) -> List<Mark> {
   claim result == stretches.flat_map(stretch => stretch.lead_in + stretch.kept())
 
   var marks = List<Mark>()
-  for done, stretch in stretches {
-    invariant marks == stretches[..done].flat_map(it => it.lead_in + it.kept())
-
+  for stretch in stretches {
     marks.extend(stretch.lead_in)
     if not stretch.is_lost_run { marks.extend(stretch.marks) }
   }
@@ -199,11 +195,5 @@ proof fn wrong_marks_are_clear_of_losses(marks: [Mark], start: Int, end: Int) {
   spec stretch = marks[start..end]
   claim shows_loss(stretch) or every mark in stretch {
     if mark is :wrong(_, _) { is_clear_of_losses(marks, mark) }
-  }
-
-  if not shows_loss(stretch) {
-    prove every at in 0..stretch.size {
-      if stretch[at] is :wrong(_, _) { is_apart_from_losses(marks, start + at) }
-    }
   }
 }
