@@ -25,7 +25,7 @@ data Part { character: Char, is_known: Bool }
 // Splits each character that isn't known into its letter and accents. Whatever is known, whole or
 // as a part, is given as it is in `known`.
 fn take_apart(text: Str, known: [Char]) -> List<Part> {
-  var parts = List<Part>()
+  var parts = List<Part>(), codes = List<Int>()
   parts.reserve(text.size)
   for c in text.chars {
     if known_form(c, known) is some(whole) {
@@ -33,7 +33,10 @@ fn take_apart(text: Str, known: [Char]) -> List<Part> {
       continue
     }
 
-    for part in unicode.nfd("{c}").chars {
+    codes.clear()
+    unicode.push_nfd_codes(edit codes, c)
+    for code in codes {
+      part = Char.of(u32(code)) else panic("a character's parts are characters")
       form = known_part(part, known)
       parts.push(Part { character: form else part, is_known: form is not none })
     }
